@@ -1,0 +1,85 @@
+// Convex regions, each of which is what some sides have in common.
+import ./grid { Point }
+import ./side { Side, Spot, depth, exclude_each_other, mirror, pinch_shut }
+
+pub data Region { sides: List<Side> }
+
+// Whether the spot is inside the region, and not just on its edge.
+pub spec fn surrounds(region: Region, spot: Spot) -> Bool {
+  every side in region.sides { depth(side, spot) > 0 }
+}
+
+// Whether the spot is inside the region or on its edge.
+pub spec fn reaches(region: Region, spot: Spot) -> Bool {
+  every side in region.sides { depth(side, spot) >= 0 }
+}
+
+// The corners have to go clockwise round a convex polygon.
+pub fn polygon(corners: [Point]) -> Region {
+  sides = List.filled_by(corners.size, i => {
+    Side.right_of(corners[i], corners[(i + 1) % corners.size].minus(corners[i]))
+  })
+
+  Region { sides }
+}
+
+// Round things are all but regular octagons, so that they can be judged exactly too.
+pub fn octagon(center: Point, width: Int) -> Region {
+  var sides = List<Side>()
+  for quarter in 0..4 {
+    sides.push(facing_center(center, Point(2, 0).turned(quarter), width))
+    sides.push(facing_center(center, Point(10, 10).turned(quarter), 7 * width))
+  }
+
+  Region { sides }
+}
+
+fn facing_center(center: Point, inward: Point, depth_at_center: Int) -> Side {
+  Side { a: inward.x, b: inward.y, c: depth_at_center - inward.x * center.x - inward.y * center.y }
+}
+
+// The part of the region that's within one more side.
+pub fn Region.within(self, side: Side) -> Region {
+  claim every spot: Spot {
+    surrounds(result, spot) == (surrounds(self, spot) and depth(side, spot) > 0)
+  }
+
+  claim every spot: Spot {
+    reaches(result, spot) == (reaches(self, spot) and depth(side, spot) >= 0)
+  }
+
+  Region { sides: @sides + [side] }
+}
+
+pub fn Region.intersection(self, other: Region) -> Region {
+  claim every spot: Spot {
+    surrounds(result, spot) == (surrounds(self, spot) and surrounds(other, spot))
+  }
+
+  Region { sides: @sides + other.sides }
+}
+
+pub fn Region.mirrored(self, hinge: Side) -> Region {
+  claim every spot: Spot {
+    surrounds(result, spot) == surrounds(self, mirror(spot, hinge))
+  }
+
+  Region { sides: @sides.map(side => side.mirrored(hinge)) }
+}
+
+// Whether the region has no area. If it hasn't, then by Helly's theorem two or three of its sides
+// already have nothing in common, so this looks for those.
+pub fn Region.is_empty(self) -> Bool {
+  claim if result {
+    every spot: Spot { not surrounds(self, spot) }
+  }
+
+  for first, p in @sides {
+    later = @sides[first + 1..]
+    for q in later {
+      if exclude_each_other(p, q) or later.any(r => pinch_shut(p, q, r)) { return true }
+    }
+  }
+
+  false
+}
