@@ -1,4 +1,4 @@
-import ./geometry/region
+import ./geometry/shape
 
 var name = ""
 
