@@ -1,4 +1,6 @@
-import ./geometry/shape
+import ./rules/canopy
+import ./rules/cloth
+import ./rules/rigging
 
 var name = ""
 

@@ -1,0 +1,53 @@
+// What the player chooses for one awning: where it hangs, which way it faces, and its hinge.
+import ../geometry/grid { Point }
+import ../geometry/heading { Heading, quarter_turn }
+import ../geometry/side { Side }
+
+pub const market_width = 72
+pub const market_height = 48
+
+// No cloth reaches further than this from its center, so no hinge has to be further off.
+pub const reach = 11
+
+// The hinge is the line through `pivot`, which is measured from the awning's center.
+pub data Hinge { pivot: Point, heading: Heading }
+  where -reach <= pivot.x <= reach and -reach <= pivot.y <= reach
+
+pub fn Hinge.new(pivot: Point, heading: Heading) -> Hinge {
+  Hinge { pivot: Point(pivot.x.clamp(-reach, reach), pivot.y.clamp(-reach, reach)), heading }
+}
+
+pub data Rigging { center: Point, turns: Int = 0, hinge: Hinge? = none }
+  where 0 <= center.x <= market_width and 0 <= center.y <= market_height and 0 <= turns < 4
+
+// The center stops at the market's edge, so an awning can't be dragged out of sight.
+pub fn Rigging.moved(self, offset: Point) -> Rigging {
+  center = @center.plus(offset)
+  Rigging {
+    ..self,
+    center: Point(center.x.clamp(0, market_width), center.y.clamp(0, market_height)),
+  }
+}
+
+// The hinge is sewn into the cloth, and turns with it.
+pub fn Rigging.turned(self) -> Rigging {
+  hinge = @hinge.map(it => Hinge(it.pivot.turned(1), heading.tilted(it.heading, quarter_turn)))
+  Rigging { ..self, turns: (@turns + 1) % 4, hinge }
+}
+
+pub fn Rigging.with_hinge_moved(self, offset: Point) -> Rigging {
+  Rigging { ..self, hinge: @hinge.map(it => Hinge(it.pivot.plus(offset), it.heading)) }
+}
+
+pub fn Rigging.with_hinge_tilted(self, notches: Int) -> Rigging {
+  Rigging { ..self, hinge: @hinge.map(it => Hinge(it.pivot, heading.tilted(it.heading, notches))) }
+}
+
+// The side of the hinge that stays put, which is the one that the post is on.
+pub fn Rigging.fixed_side(self, post: Point) -> Side? {
+  claim (result is none) == (@hinge is none)
+
+  hinge = try @hinge
+  side = Side.right_of(@center.plus(hinge.pivot), heading.step(hinge.heading))
+  if side.holds(post) { side } else { side.opposite() }
+}
