@@ -1,6 +1,4 @@
-import ./rules/canopy
-import ./rules/cloth
-import ./rules/rigging
+import ./rules/inspection
 
 var name = ""
 
