@@ -1,3 +1,4 @@
+import ./rules/markets
 import ./rules/inspection
 
 var name = ""

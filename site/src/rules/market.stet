@@ -42,3 +42,7 @@ pub fn Track.ground(self) -> Shape {
 }
 
 fn widened(side: Side, margin: Int) -> Side { Side { ..side, c: side.c + margin } }
+
+pub fn Market.starting_plan(self) -> List<Rigging> { @awnings.map(awning => awning.start) }
+
+pub fn Market.solution(self) -> List<Rigging> { @awnings.map(awning => awning.solution) }
