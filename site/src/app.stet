@@ -1,14 +1,18 @@
-import ./rules/markets
-import ./rules/inspection
-
-var name = ""
-
-live greeting = if @name.is_blank() { "Hello!" } else { "Hello, {@name.trim()}!" }
+// Awnings and the Train, a puzzle about folding a market out of a railway's way.
+import ./picture/ground { Ground, Lampposts }
+import ./rules/markets { markets }
+import ./rules/rigging { market_height, market_width }
+import ./rules/scene { Scene }
 
 view Page() {
-  <main class="flow narrow">
-    <h1>{@greeting}</h1>
-    <label>"Your name" <input value={edit @name}/></label>
-    <button disabled={@name.is_empty()} on.click={@name = ""}>"Clear"</button>
+  live market = markets[0]
+  live scene = Scene(@market, @market.starting_plan())
+
+  <main>
+    <h1>"Awnings and the Train"</h1>
+    <svg id="board" viewBox="0 0 {market_width} {market_height}" role="img" aria-label="The market">
+      <Ground market={@market} scene={@scene}/>
+      <Lampposts market={@market} scene={@scene}/>
+    </svg>
   </main>
 }
