@@ -1,4 +1,5 @@
 import test_tabs { css, open_tab }
+import ./helpers { corners }
 
 with test_tabs
 
@@ -9,4 +10,14 @@ test "the baskets are drawn where the market has them" {
   // The first is 4 wide, around (15, 18).
   rim = tab.attribute(css("[data-produce=melons] .wicker"), "d")
   expect rim == "M13 18.8L13 17.2L14.2 16L15.8 16L17 17.2L17 18.8L15.8 20L14.2 20Z"
+}
+
+test "an awning is drawn in two parts, with an outline where its flap will land" {
+  tab = open_tab("/")
+
+  // The red fan's hinge runs along y = 18.
+  expect corners(tab, ".tint-red .fixed .cloth") == ["15 6", "20 11", "20 18", "5 14", "5 18"]
+  expect corners(tab, ".tint-red .flap .cloth") == ["15 26", "20 18", "20 21", "5 18"]
+  expect corners(tab, ".tint-red .landing .area") == ["15 10", "20 15", "20 18", "5 18"]
+  expect tab.count(css(".flap")) == 1
 }

@@ -5,6 +5,9 @@ import ./region { Region }
 import ./shape { Shape }
 import ./side { Side }
 
+// A distance that's too small to see, and far more than any rounding.
+const hair = 0.000001
+
 pub data Vector { x: F64 = 0.0, y: F64 = 0.0 }
 
 pub fn Vector.of(point: Point) -> Vector { Vector { x: F64(point.x), y: F64(point.y) } }
@@ -67,7 +70,7 @@ pub fn path(shape: Shape) -> Text {
   for part in shape.parts {
     for i, corner in region_corners(part) {
       text.add(if i == 0 { "M" } else { "L" })
-      text.add("{rounded(corner.x)} {rounded(corner.y)}")
+      text.add(pair(corner))
     }
 
     if not text.is_empty() { text.add("Z") }
@@ -76,5 +79,48 @@ pub fn path(shape: Shape) -> Text {
   text
 }
 
+// The edge of a shape whose parts don't overlap, as a path that leaves out the seams between them.
+pub fn hem(shape: Shape) -> Text {
+  var text = ""
+  for part in shape.parts {
+    polygon = region_corners(part)
+    for i, from in polygon {
+      to = polygon[(i + 1) % polygon.size]
+      for (start, end) in open_stretches(shape, from, to) { text.add("M{pair(start)}L{pair(end)}") }
+    }
+  }
+
+  text
+}
+
+// Breaks an edge at each corner that's on it, and keeps the stretches with no cloth beyond them.
+fn open_stretches(shape: Shape, from: Vector, to: Vector) -> List<(Vector, Vector)> {
+  length = to.minus(from).length()
+  if length < hair { return [] }
+  forward = to.minus(from).times(1.0 / length)
+  outward = Vector { x: forward.y, y: -forward.x }
+  stops = corners(shape)
+    .filter(corner => {
+      offset = corner.minus(from)
+      offset.dot(outward).abs() < hair and -hair < offset.dot(forward) < length + hair
+    })
+    .sorted_by(corner => corner.dot(forward))
+
+  var stretches = List<(Vector, Vector)>()
+  for i in 1..stops.size {
+    (start, end) = (stops[i - 1], stops[i])
+    beyond = start.plus(end).times(0.5).plus(outward.times(hair))
+    if end.minus(start).length() > hair and not is_over(shape, beyond) {
+      stretches.push((start, end))
+    }
+  }
+
+  stretches
+}
+
+pub fn is_over(shape: Shape, place: Vector) -> Bool {
+  shape.parts.any(part => part.sides.all(side => depth(side, place) >= 0.0))
+}
+
 // Adding zero turns -0 into 0.
-pub fn rounded(number: F64) -> F64 { number.round_to(3) + 0.0 }
+fn pair(place: Vector) -> Text { "{place.x.round_to(3) + 0.0} {place.y.round_to(3) + 0.0}" }

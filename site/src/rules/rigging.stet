@@ -43,6 +43,8 @@ pub fn Rigging.with_hinge_tilted(self, notches: Int) -> Rigging {
   Rigging { ..self, hinge: @hinge.map(it => Hinge(it.pivot, heading.tilted(it.heading, notches))) }
 }
 
+pub fn Rigging.pivot(self) -> Point? { @hinge.map(it => @center.plus(it.pivot)) }
+
 // The side of the hinge that stays put, which is the one that the post is on.
 pub fn Rigging.fixed_side(self, post: Point) -> Side? {
   claim (result is none) == (@hinge is none)
