@@ -2,6 +2,16 @@
 
 @palette { color: #b8382b; gray: warm }
 
+:root {
+  --font-heading: "Iowan Old Style", "Palatino Linotype", Palatino, Georgia, "Liberation Serif", serif;
+  --radius: 10px;
+  --problem: light-dark(#bb1f2c, #ff8d8d);
+  --sunny: light-dark(#995a00, #f7bd4f);
+  --fine: light-dark(#1d7440, #72d398);
+}
+
+html { background: light-dark(#f8efdc, #1e1915) }
+
 /* Each awning's color, shared by its cloth, its post and its button. */
 .tint-red { --tint: #dd3b30; --tint-dark: #8e1c15 }
 .tint-blue { --tint: #2673d3; --tint-dark: #143f7c }

@@ -21,3 +21,31 @@ test "an awning is drawn in two parts, with an outline where its flap will land"
   expect corners(tab, ".tint-red .landing .area") == ["15 10", "20 15", "20 18", "5 18"]
   expect tab.count(css(".flap")) == 1
 }
+
+test "the first market's faults are listed, and marked on the board" {
+  tab = open_tab("/")
+  expect tab.texts(css(".topic-shade li")) == [
+    "The coconuts are in the sun.",
+    "The beans are in the sun.",
+    "The guavas are in the sun.",
+    "The chilies are in the sun.",
+    "The limes are in the sun.",
+    "The cabbages are in the sun.",
+  ]
+  expect tab.texts(css(".topic-clearance li")) == ["The green kite is in the train's way."]
+  expect tab.texts(css(".topic-rigging li"))
+    == ["The blue skirt needs a hinge across it.", "The green kite needs a hinge across it."]
+  expect tab.texts(css(".tally")) == ["6", "1", "2"]
+  expect tab.count(css(".sun")) == 6
+
+  // The kite's tail, at (60, 20), pokes one step over the track's edge.
+  expect corners(tab, ".collision") == ["59.429 19", "60 20", "60.571 19"]
+}
+
+test "pointing at a fault in the list picks it out on the board" {
+  tab = open_tab("/")
+  tab.hover(css("li", text: "The green kite is in the train's way."))
+  expect tab.count(css(".lit .collision")) == 1 and tab.count(css(".dimmed")) == 8
+  tab.hover(css("h1"))
+  expect tab.count(css(".lit, .dimmed")) == 0
+}

@@ -1,4 +1,5 @@
 // What things are called, and the colors that go with the names.
+import ./rules/inspection { Fault }
 import ./rules/market { Market }
 
 // An awning's place in its market decides its color.
@@ -22,7 +23,7 @@ pub table Produce | heap: Heap | color: Literal | accent: Literal {
   cabbages        | :large     | "#b5db8a"      | "#5c9440"
   tomatoes        | :medium    | "#e8412c"      | "#2f6b25"
   eggplants       | :long      | "#64328a"      | "#2f1544"
-  garlic          | :small     | "#f6efe0"      | "#b3a284"
+  onions          | :small     | "#f6efe0"      | "#b3a284"
   pumpkins        | :large     | "#ee8a1f"      | "#9a4a0b"
   mackerel        | :long      | "#b9cad6"      | "#4e6b80"
   mangosteens     | :medium    | "#6b2347"      | "#8fbf4d"
@@ -39,4 +40,16 @@ pub table Produce | heap: Heap | color: Literal | accent: Literal {
 // Each market starts at its own place in the table, and has no more baskets than that has rows.
 pub fn produce_in(market: Market, basket: Size) -> Produce {
   Produce.all[(market.name.size + basket) % Produce.all.size]
+}
+
+pub fn describe(market: Market, fault: Fault) -> Text {
+  match fault {
+    :off_post(i) => "The fixed part of the {awning_name(market, i)} doesn't cover its post."
+    :unhinged(i) => "The {awning_name(market, i)} needs a hinge across it."
+    :unshaded(i) => "The {produce_in(market, i).name} are in the sun."
+    :on_track(i) => "The {awning_name(market, i)} is in the train's way."
+    :on_lamppost(i, j) => "The {awning_name(market, i)} hits lamppost {lamppost_letter(j)}."
+    :clash(i, j) =>
+      "The {awning_name(market, i)} and the {awning_name(market, j)} fold into each other."
+  }
 }

@@ -64,6 +64,16 @@ fn clipped(polygon: [Vector], side: Side) -> List<Vector> {
 
 pub fn corners(shape: Shape) -> List<Vector> { shape.parts.flat_map(region_corners) }
 
+// The middle and the radius of a circle round the shape, or none if it's empty.
+pub fn extent(shape: Shape) -> (Vector, F64)? {
+  all = corners(shape)
+  var sum = Vector {}
+  for corner in all { sum = sum.plus(corner) }
+  middle = sum.times(1.0 / F64(all.size))
+  farthest = try all.max_by(corner => corner.minus(middle).length())
+  (middle, farthest.minus(middle).length())
+}
+
 // The shape as the `d` of an SVG path.
 pub fn path(shape: Shape) -> Text {
   var text = ""

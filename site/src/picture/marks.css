@@ -1,0 +1,16 @@
+.mark { opacity: var(--guide-opacity, 1); transition: opacity 0.2s; pointer-events: none }
+.mark.dimmed { opacity: 0.2 }
+
+.sunlight { fill: #fff04d; fill-opacity: 0.4 }
+.lit .sunlight { fill-opacity: 0.8 }
+.halo { fill: #fffbe0; stroke: #d98200; stroke-width: 0.1 }
+.rays { fill: none; stroke: #ef8f00; stroke-width: 0.3; stroke-dasharray: 0.2 0.365 }
+.disk { fill: #f7a600 }
+
+.hazard-ground { fill: #ff3348; fill-opacity: 0.55 }
+.hazard-line { fill: #a3001a }
+.collision { stroke: #d1001f; stroke-width: 0.12; stroke-linejoin: round; paint-order: stroke }
+.stray { fill: none; stroke: #d1001f; stroke-width: 0.3 }
+
+.whole { fill: #fff; opacity: 0 }
+.lit .whole { opacity: 0.55 }

@@ -1,0 +1,52 @@
+// Shows each fault on the ground where it is.
+import ../geometry/outline
+import ../rules/inspection { Fault }
+import ../rules/market { Market }
+import ../rules/scene { Scene }
+
+pub view Marks(market: Market, scene: Scene, faults: Set<Fault>, spotlight: Fault?) {
+  <defs>
+    <pattern
+      id="hazard"
+      width="0.8"
+      height="0.8"
+      patternUnits="userSpaceOnUse"
+      patternTransform="rotate(45)"
+    >
+      <rect class="hazard-ground" width="0.8" height="0.8"/>
+      <rect class="hazard-line" width="0.28" height="0.8"/>
+    </pattern>
+  </defs>
+  for fault in faults key fault {
+    ground = inspection.evidence(scene, fault)
+    <g
+      class="mark"
+      class.lit={spotlight == fault}
+      class.dimmed={spotlight is some(lit) and lit != fault}
+    >
+      match fault {
+        :unshaded(basket) => {
+          center = market.baskets[basket]
+          <path class="sunlight" d={outline.path(ground)}/>
+          <g class="sun" transform="translate({F64(center.x) + 1.5} {F64(center.y) - 1.5})">
+            <circle class="halo" r="1.05"/>
+            <circle class="rays" r="0.72"/>
+            <circle class="disk" r="0.42"/>
+          </g>
+        }
+        :off_post(awning) => {
+          post = market.awnings[awning].post
+          <circle class="stray" cx={post.x} cy={post.y} r="1.7"/>
+        }
+        :unhinged(_) => <path class="whole" d={outline.path(ground)}/>
+        :on_track(_) | :on_lamppost(_, _) | :clash(_, _) => {
+          <path class="collision" fill="url(#hazard)" d={outline.path(ground)}/>
+          // A ring finds even a sliver that's too thin to see.
+          if outline.extent(ground) is some((middle, radius)) and radius < 2.2 {
+            <circle class="stray" cx={middle.x} cy={middle.y} r={radius + 0.9}/>
+          }
+        }
+      }
+    </g>
+  }
+}

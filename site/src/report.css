@@ -1,0 +1,12 @@
+.report { display: grid; gap: 0.75rem; align-content: start }
+.findings { --tone: var(--problem) }
+.topic-shade { --tone: var(--sunny) }
+.findings.clear { --tone: var(--fine) }
+
+h3 { display: flex; align-items: center; gap: 0.45rem; margin: 0 0 0.15rem; font: 700 0.9rem var(--font-sans); color: var(--tone) }
+.tally { display: grid; place-items: center; margin-inline-start: auto; min-width: 1.4rem; height: 1.4rem; border-radius: 1rem; background: var(--tone); color: var(--card); font-size: 0.8rem }
+
+ul { margin: 0; padding: 0; list-style: none }
+li, p { margin: 0; padding: 0.15rem 0.5rem; border-inline-start: 2px solid var(--tone); margin-inline-start: 0.45rem; font-size: 0.85rem; line-height: 1.3 }
+li:hover { background: color-mix(in srgb, var(--tone) 12%, transparent); cursor: default }
+p { color: var(--muted-foreground) }
