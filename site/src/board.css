@@ -1,1 +1,4 @@
 #board { display: block; width: 100%; border-radius: var(--radius); box-shadow: 0 0 0 1px #0002, 0 6px 18px -8px #3a241066; user-select: none }
+#board { touch-action: none; cursor: crosshair }
+#board:not(.drawing) :global(.awning) { cursor: grab }
+#board:not(.drawing) :global(.awning:active) { cursor: grabbing }

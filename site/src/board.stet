@@ -1,9 +1,26 @@
-// The market as it's seen from above.
+// The market as it's seen from above, and the pointer on it.
 import ./game
+import ./geometry/outline { Vector }
 import ./picture/awnings { Awning, Posts }
 import ./picture/ground { Ground, Lampposts }
+import ./picture/handles { Handles, Stroke }
 import ./picture/marks { Marks }
 import ./rules/rigging { market_height, market_width }
+
+// Only the pointer that began a drag can go on with it, so a second finger does nothing.
+var pointer_id = 0
+
+fn place_of(event: PointerEvent) -> Vector {
+  Vector { x: event.x, y: event.y }.times(F64(market_width) / event.width)
+}
+
+fn is_dragging(event: PointerEvent) -> Bool { game.drag is not none and event.id == @pointer_id }
+
+fn press(event: PointerEvent) {
+  if event.button != 0 or (game.drag is not none and event.id != @pointer_id) { return }
+  @pointer_id = event.id
+  game.grab(place_of(event), if event.touch { 1.8 } else { 0.9 })
+}
 
 pub view Board() {
   <svg
@@ -11,6 +28,11 @@ pub view Board() {
     viewBox="0 0 {market_width} {market_height}"
     role="img"
     aria-label="The market from above"
+    class.drawing={game.tool == :hinge}
+    on.pointerdown={press(event)}
+    on.pointermove={if is_dragging(event) { game.drag_to(place_of(event)) }}
+    on.pointerup={if is_dragging(event) { game.let_go() }}
+    on.pointercancel={if is_dragging(event) { game.cancel_drag() }}
   >
     <Ground market={game.market} scene={game.scene}/>
     for i, canopy in game.scene.canopies key i {
@@ -18,12 +40,14 @@ pub view Board() {
         index={i}
         rigging={game.plan[i]}
         canopy={canopy}
-        is_selected={false}
+        is_selected={i == game.selected}
         is_folded={false}
       />
     }
     <Posts market={game.market} scene={game.scene}/>
     <Lampposts market={game.market} scene={game.scene}/>
     <Marks market={game.market} scene={game.scene} faults={game.faults} spotlight={game.spotlight}/>
+    <Handles awning={game.selected} rigging={game.plan[game.selected]}/>
+    if game.drag is some(drag) and drag.grip == :pen { <Stroke from={drag.from} to={drag.to}/> }
   </svg>
 }

@@ -12,3 +12,17 @@ pub fn corners(tab: BrowserTab, selector: Str) -> List<Text> {
   for corner in found { listed.push(corner) }
   listed.sorted()
 }
+
+// Begins a drag, and leaves the button down. The places are on the market's grid.
+pub fn hold(tab: BrowserTab, from: (F64, F64), to: (F64, F64)) {
+  tab.point_at(css("#board"), from.0, from.1)
+  tab.pointer_down()
+  tab.point_at(css("#board"), to.0, to.1)
+}
+
+pub fn drag(tab: BrowserTab, from: (F64, F64), to: (F64, F64)) {
+  hold(tab, from, to)
+  tab.pointer_up()
+}
+
+pub fn listed_faults(tab: BrowserTab) -> List<Text> { tab.texts(css(".findings li")) }

@@ -1,0 +1,83 @@
+import test_tabs { css, open_tab }
+import ./helpers { corners, drag, hold, listed_faults }
+
+with test_tabs
+
+const kite = ".tint-green .fixed .cloth"
+const kite_at_start: List<Text> = ["52 6", "60 0", "60 20", "68 6"]
+
+test "the first market is solved by dragging two awnings and drawing two hinges" {
+  tab = open_tab("/")
+  drag(tab, (60.0, 6.0), (59.2, 11.8))
+  expect corners(tab, kite) == ["51 12", "59 26", "59 6", "67 12"]
+
+  // A stroke that's a little crooked still snaps to the track's edge.
+  drag(tab, (50.0, 18.8), (69.0, 19.3))
+  expect corners(tab, ".tint-green .landing .area") == ["55 19", "59 12", "63 19"]
+
+  drag(tab, (30.0, 40.0), (34.0, 33.0))
+  expect listed_faults(tab)
+    == ["The blue skirt is in the train's way.", "The blue skirt needs a hinge across it."]
+  drag(tab, (50.0, 29.0), (28.0, 29.0))
+  expect listed_faults(tab) == []
+  expect tab.is_visible("Every basket is in the shade.") and tab.is_visible("Nothing collides.")
+}
+
+test "the list follows a drag before it's let go" {
+  tab = open_tab("/")
+  hold(tab, (60.0, 6.0), (60.0, 5.0))
+  expect tab.texts(css(".topic-clearance li")) == []
+}
+
+test "a hinge slides by its middle, and tilts by a knob" {
+  tab = open_tab("/")
+
+  // The red fan's pivot is at (12, 18).
+  drag(tab, (12.0, 18.0), (12.0, 20.0))
+  expect listed_faults(tab).has("The red fan is in the train's way.")
+  drag(tab, (19.0, 20.0), (12.2, 10.0))
+  expect corners(tab, ".tint-red .flap .cloth") == ["12 23.6", "12 8.4", "5 14", "5 18"]
+  expect corners(tab, ".tint-red .landing .area") == ["12 23.6", "12 8.4", "19 14", "19 18"]
+}
+
+test "a click, a twitch or a stroke on bare ground draws no hinge" {
+  tab = open_tab("/")
+  drag(tab, (30.0, 5.0), (30.0, 5.0))
+  drag(tab, (51.5, 6.0), (53.5, 6.0))
+  drag(tab, (25.0, 5.0), (45.0, 10.0))
+  expect tab.count(css(".flap")) == 1 and corners(tab, kite) == kite_at_start
+}
+
+test "a stroke hinges only the awning that it crosses most" {
+  tab = open_tab("/")
+  drag(tab, (1.0, 7.0), (71.0, 7.0))
+  expect tab.count(css(".tint-green.selected .flap")) == 1
+  expect corners(tab, ".tint-red .flap .cloth") == ["15 26", "20 18", "20 21", "5 18"]
+}
+
+test "a second finger doesn't take over a drag" {
+  tab = open_tab("/")
+  tab.finger_down(css("#board"), 60.0, 6.0)
+  tab.finger_down(css("#board"), 30.0, 40.0, finger: 2)
+  tab.finger_move(css("#board"), 10.0, 40.0, finger: 2)
+  tab.finger_up(finger: 2)
+  tab.finger_move(css("#board"), 59.0, 12.0)
+  tab.finger_up()
+  expect corners(tab, kite) == ["51 12", "59 26", "59 6", "67 12"]
+  expect corners(tab, ".tint-blue .fixed .cloth") == ["27 29", "27 47", "41 33", "41 43"]
+}
+
+test "a drag that's interrupted puts the awning back" {
+  tab = open_tab("/")
+  tab.finger_down(css("#board"), 60.0, 6.0)
+  tab.finger_move(css("#board"), 50.0, 12.0)
+  expect corners(tab, kite) != kite_at_start
+  tab.cancel_touch()
+  expect corners(tab, kite) == kite_at_start
+}
+
+test "an awning that's dragged off the board stays within reach" {
+  tab = open_tab("/")
+  drag(tab, (60.0, 6.0), (95.0, 6.0))
+  expect corners(tab, kite) == ["64 6", "72 0", "72 20", "80 6"]
+}

@@ -1,0 +1,28 @@
+// What the pointer takes hold of.
+import ../geometry/outline { Vector }
+import ../gesture { knob_distance }
+import ../names
+import ../rules/rigging { Rigging }
+
+pub view Handles(awning: Size, rigging: Rigging) {
+  hinge = rigging.hinge else return
+  pivot = rigging.pivot() else return
+
+  <g
+    class="handles tint-{names.color_of(awning).name}"
+    transform="translate({pivot.x} {pivot.y}) rotate({outline.degrees(hinge.heading)})"
+  >
+    <path class="bar" d="M{-knob_distance} 0H{knob_distance}"/>
+    <g class="slider">
+      <rect x="-1.3" y="-0.85" width="2.6" height="1.7" rx="0.5"/>
+      <path d="M-0.6 -0.3H0.6M-0.6 0.3H0.6"/>
+    </g>
+    <circle class="knob" cx={-knob_distance} r="0.85"/>
+    <circle class="knob" cx={knob_distance} r="0.85"/>
+  </g>
+}
+
+// The line that's being drawn, before it snaps to the grid.
+pub view Stroke(from: Vector, to: Vector) {
+  <line class="stroke" x1={from.x} y1={from.y} x2={to.x} y2={to.y}/>
+}
