@@ -41,7 +41,7 @@ pub view Board() {
         rigging={game.plan[i]}
         canopy={canopy}
         is_selected={i == game.selected}
-        is_folded={false}
+        is_folded={game.shows_folded}
       />
     }
     <Posts market={game.market} scene={game.scene}/>

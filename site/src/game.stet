@@ -1,9 +1,11 @@
 // The market that's being played, and the player's plan for it.
+import extra/undo
+import ./geometry/grid { Point }
 import ./geometry/outline { Vector }
 import ./gesture { Change, Drag, Grip }
 import ./rules/inspection { Fault }
 import ./rules/markets { markets }
-import ./rules/rigging { Rigging }
+import ./rules/rigging { Hinge, Rigging }
 import ./rules/scene { Scene }
 
 pub type Tool = move | hinge
@@ -12,6 +14,9 @@ pub live market = markets[0]
 
 // The plan as it was when the last gesture ended.
 var settled: List<Rigging> = markets[0].starting_plan()
+var history = undo.History<List<Rigging>>.new()
+pub live can_undo = @history.can_undo()
+pub live can_redo = @history.can_redo()
 
 // A drag changes nothing until it's let go, so dropping it undoes it.
 pub var drag: Drag? = none
@@ -23,6 +28,7 @@ pub live faults = inspection.faults(@scene)
 
 pub var selected: Size = 0
 pub var tool = Tool.move
+pub var shows_folded = false
 
 // The fault whose row in the list is being pointed at. A row that goes gets no pointerleave.
 var pointed_at: Fault? = none
@@ -34,6 +40,56 @@ pub live spotlight = if @pointed_at is some(fault) and @faults.has(fault) {
 }
 
 pub fn shine_on(fault: Fault?) { @pointed_at = fault }
+
+pub fn select(awning: Size) { @selected = awning }
+
+pub fn pick_up(new_tool: Tool) { @tool = new_tool }
+
+pub fn show_folded(is_folded: Bool) { @shows_folded = is_folded }
+
+// Every change to the plan, apart from undoing and redoing, goes through here as one step.
+fn settle(take riggings: List<Rigging>) {
+  if riggings != @settled { @history.record(replace(edit @settled, riggings)) }
+}
+
+fn rerig(rigging: Rigging) {
+  settle(with_change(@settled, Change { awning: @selected, rigging }))
+}
+
+// Moves the selected awning or its hinge by one step, depending on the tool.
+pub fn nudge(offset: Point) {
+  rigging = @settled[@selected]
+  rerig(match @tool {
+    :move => rigging.moved(offset)
+    :hinge if rigging.hinge is none => with_first_hinge(rigging)
+    :hinge => rigging.with_hinge_moved(offset)
+  })
+}
+
+// Turns the selected awning by a quarter, or tilts its hinge by a notch. 1 is clockwise.
+pub fn turn(direction: Int) {
+  rigging = @settled[@selected]
+  rerig(match @tool {
+    :move => rigging.turned(direction)
+    :hinge if rigging.hinge is none => with_first_hinge(rigging)
+    :hinge => rigging.with_hinge_tilted(direction)
+  })
+}
+
+// Someone who isn't drawing gets a hinge through the middle, along the track.
+fn with_first_hinge(rigging: Rigging) -> Rigging {
+  Rigging { ..rigging, hinge: Hinge(Point(0, 0), @market.track.heading) }
+}
+
+pub fn undo_step() {
+  @drag = none
+  @history.undo(edit @settled)
+}
+
+pub fn redo_step() {
+  @drag = none
+  @history.redo(edit @settled)
+}
 
 fn change_by(gesture: Drag?) -> Change? { (try gesture).change(@market, @settled) }
 
@@ -51,7 +107,7 @@ pub fn grab(place: Vector, slack: F64) {
 
 // Selects the awning at a place, if there is one. A drag from bare ground draws, with either tool.
 fn grip_on_cloth(place: Vector) -> Grip {
-  shapes = @scene.canopies.map(canopy => canopy.open)
+  shapes = @scene.canopies.map(canopy => if @shows_folded { canopy.folded() } else { canopy.open })
   @selected = gesture.awning_at(shapes, @selected, place) else return :pen
   if @tool == :move { :cloth(@selected) } else { :pen }
 }
@@ -62,7 +118,7 @@ pub fn drag_to(place: Vector) {
 }
 
 pub fn let_go() {
-  @settled = @plan
+  settle(@plan)
   @drag = none
 }
 

@@ -26,3 +26,7 @@ pub fn drag(tab: BrowserTab, from: (F64, F64), to: (F64, F64)) {
 }
 
 pub fn listed_faults(tab: BrowserTab) -> List<Text> { tab.texts(css(".findings li")) }
+
+pub fn press_all(tab: BrowserTab, keys: Str) {
+  for key in keys.split(' ') { tab.press(key) }
+}

@@ -30,9 +30,14 @@ pub fn Rigging.moved(self, offset: Point) -> Rigging {
 }
 
 // The hinge is sewn into the cloth, and turns with it.
-pub fn Rigging.turned(self) -> Rigging {
-  hinge = @hinge.map(it => Hinge(it.pivot.turned(1), heading.tilted(it.heading, quarter_turn)))
-  Rigging { ..self, turns: (@turns + 1) % 4, hinge }
+pub fn Rigging.turned(self, quarter_turns: Int) -> Rigging {
+  hinge = @hinge.map(
+    it => Hinge(
+      it.pivot.turned(quarter_turns),
+      heading.tilted(it.heading, quarter_turn * quarter_turns),
+    )
+  )
+  Rigging { ..self, turns: (@turns + quarter_turns).floor_mod(4), hinge }
 }
 
 pub fn Rigging.with_hinge_moved(self, offset: Point) -> Rigging {

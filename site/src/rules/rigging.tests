@@ -54,10 +54,11 @@ test "the fold turns with the awning" (
   post = Point(1000, 37)
   point = Point(probe.0, probe.1)
   before = rig(cloth, rigging, middle.plus(post))
-  after = rig(cloth, rigging.turned(), middle.plus(post.turned(1)))
+  after = rig(cloth, rigging.turned(1), middle.plus(post.turned(1)))
   expect is_over(before.folded(), middle.plus(point))
     == is_over(after.folded(), middle.plus(point.turned(1)))
-  expect rigging.turned().turned().turned().turned() == rigging
+  expect rigging.turned(1).turned(1).turned(1).turned(1) == rigging
+  expect rigging.turned(1).turned(-1) == rigging
 }
 
 test "an awning stops at the market's edge" {
