@@ -5,12 +5,13 @@
 :root {
   --font-heading: "Iowan Old Style", "Palatino Linotype", Palatino, Georgia, "Liberation Serif", serif;
   --radius: 10px;
+  --paper: light-dark(#f8efdc, #1e1915);
   --problem: light-dark(#bb1f2c, #ff8d8d);
   --sunny: light-dark(#995a00, #f7bd4f);
   --fine: light-dark(#1d7440, #72d398);
 }
 
-html { background: light-dark(#f8efdc, #1e1915) }
+html, body { background: var(--paper) }
 
 /* Each awning's color, shared by its cloth, its post and its button. */
 .tint-red { --tint: #dd3b30; --tint-dark: #8e1c15 }

@@ -20,6 +20,11 @@ header { display: flex; flex-wrap: wrap; align-items: center; gap: 0.5rem 1.25re
 h1 { margin: 0 auto 0 0; font-size: 1.75rem; letter-spacing: -0.01em }
 h1 em { color: var(--primary-text); font-weight: 400 }
 
+nav { display: flex; gap: 0.7rem; background: linear-gradient(#8a755c 0 0) center / 100% 3px no-repeat }
+.station { display: grid; place-items: center; width: 2rem; height: 2rem; padding: 0; border: 2px solid #8a755c; border-radius: 50%; background: var(--card); font-weight: 700; font-size: 0.9rem }
+.station.cleared { background: #1d7440; border-color: #1d7440; color: #fff }
+.station[aria-current="true"] { box-shadow: 0 0 0 2px var(--paper), 0 0 0 5px var(--primary) }
+
 main {
   display: grid;
   grid-template: "stage briefing" auto "stage train" auto "stage report" 1fr / minmax(0, 1fr) var(--side-width);
@@ -28,8 +33,11 @@ main {
 
 .stage { grid-area: stage; display: grid; gap: 0.6rem; align-content: start }
 .briefing { grid-area: briefing; margin-bottom: 0.75rem }
-.briefing h2 { margin: 0 0 0.2rem; font-size: 1.35rem }
+.briefing h2 { margin: 0 0 0.2rem; font: 700 1.4rem var(--font-heading) }
 .briefing p { margin: 0; font-size: 0.9rem; line-height: 1.4; color: var(--muted-foreground) }
+
+.dispatch { grid-area: train; display: grid; gap: 0.5rem; margin-bottom: 0.75rem }
+.aids { display: grid; grid-auto-flow: column; gap: 0.5rem }
 
 /* A long list scrolls, so that the page keeps its height while something is being dragged. */
 .findings-pane { grid-area: report; contain: size; overflow-y: auto; padding: 0.75rem; border: 1px solid var(--border); border-radius: var(--radius); background: var(--card) }

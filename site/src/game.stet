@@ -3,6 +3,7 @@ import extra/undo
 import ./geometry/grid { Point }
 import ./geometry/outline { Vector }
 import ./gesture { Change, Drag, Grip }
+import ./progress
 import ./rules/inspection { Fault }
 import ./rules/markets { markets }
 import ./rules/rigging { Hinge, Rigging }
@@ -10,10 +11,11 @@ import ./rules/scene { Scene }
 
 pub type Tool = move | hinge
 
-pub live market = markets[0]
+pub var market_index: Size = progress.last_played()
+pub live market = markets[@market_index]
 
 // The plan as it was when the last gesture ended.
-var settled: List<Rigging> = markets[0].starting_plan()
+live settled = progress.plan_for(@market)
 var history = undo.History<List<Rigging>>.new()
 pub live can_undo = @history.can_undo()
 pub live can_redo = @history.can_redo()
@@ -39,6 +41,21 @@ pub live spotlight = if @pointed_at is some(fault) and @faults.has(fault) {
   none
 }
 
+// Undoing past another tab's change would erase it.
+task forget_history {
+  restart on progress.outside_changes
+
+  @history.clear()
+}
+
+pub fn open_market(index: Size) {
+  if index == @market_index { return }
+  (@drag, @selected, @tool, @shows_folded) = (none, 0, :move, false)
+  @history.clear()
+  @market_index = index
+  progress.note_playing(@market)
+}
+
 pub fn shine_on(fault: Fault?) { @pointed_at = fault }
 
 pub fn select(awning: Size) { @selected = awning }
@@ -48,8 +65,10 @@ pub fn pick_up(new_tool: Tool) { @tool = new_tool }
 pub fn show_folded(is_folded: Bool) { @shows_folded = is_folded }
 
 // Every change to the plan, apart from undoing and redoing, goes through here as one step.
-fn settle(take riggings: List<Rigging>) {
-  if riggings != @settled { @history.record(replace(edit @settled, riggings)) }
+fn settle(riggings: List<Rigging>) {
+  if riggings == @settled { return }
+  @history.record(@settled)
+  progress.save_plan(@market, riggings)
 }
 
 fn rerig(rigging: Rigging) {
@@ -81,14 +100,33 @@ fn with_first_hinge(rigging: Rigging) -> Rigging {
   Rigging { ..rigging, hinge: Hinge(Point(0, 0), @market.track.heading) }
 }
 
+pub fn start_over() { settle(@market.starting_plan()) }
+
+// Gives away one step of a solution: where an awning hangs, and once it's there, its hinge. That's
+// for the selected awning, or for another if that one has nothing left to give.
+pub fn give_hint() {
+  solution = @market.solution()
+  for offset in 0..solution.size {
+    awning = (@selected + offset) % solution.size
+    (current, answer) = (@settled[awning], solution[awning])
+    if current == answer { continue }
+    is_in_place = current.center == answer.center and current.turns == answer.turns
+    @selected = awning
+    rerig(if is_in_place { answer } else { Rigging { ..answer, hinge: none } })
+    return
+  }
+}
+
 pub fn undo_step() {
   @drag = none
-  @history.undo(edit @settled)
+  var riggings = copy @settled
+  if @history.undo(edit riggings) { progress.save_plan(@market, riggings) }
 }
 
 pub fn redo_step() {
   @drag = none
-  @history.redo(edit @settled)
+  var riggings = copy @settled
+  if @history.redo(edit riggings) { progress.save_plan(@market, riggings) }
 }
 
 fn change_by(gesture: Drag?) -> Change? { (try gesture).change(@market, @settled) }

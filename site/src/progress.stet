@@ -1,0 +1,42 @@
+// What the browser keeps between visits. Markets are known by name, so that more can be added.
+import json { Json }
+import storage
+import ./rules/market { Market }
+import ./rules/markets { markets }
+import ./rules/rigging { Rigging }
+
+data Saved {
+  last_played: Text = "",
+  plans: Map<Text, List<Rigging>> = Map(),
+  cleared: Set<Text> = Set(),
+}
+
+Saved is Json
+
+// Counts the changes that other tabs have made.
+pub var outside_changes = 0
+
+live store = storage.slot("awnings", Saved {}, on.outside_change: @outside_changes += 1)
+
+pub fn last_played() -> Size {
+  markets.find_where(market => market.name == @store.value.last_played) else 0
+}
+
+pub fn note_playing(market: Market) { @store.change(saved => saved.last_played = market.name) }
+
+// A plan that was saved for another version of the market may not fit it, and is passed over.
+pub fn plan_for(market: Market) -> List<Rigging> {
+  if @store.value.plans.get(market.name) is some(plan) and plan.size == market.awnings.size {
+    return plan
+  }
+
+  market.starting_plan()
+}
+
+pub fn save_plan(market: Market, plan: [Rigging]) {
+  @store.change(saved => saved.plans[market.name] = plan)
+}
+
+pub fn is_cleared(market: Market) -> Bool { @store.value.cleared.has(market.name) }
+
+pub fn note_cleared(market: Market) { _ = @store.change(saved => saved.cleared.add(market.name)) }

@@ -1,0 +1,78 @@
+import test_tabs { css, open_tab }
+import ./helpers { corners, listed_faults, press_all }
+
+with test_tabs
+
+const fan = ".tint-red .fixed .cloth"
+const fan_at_start: List<Text> = ["15 6", "20 11", "20 18", "5 14", "5 18"]
+const fan_nudged: List<Text> = ["16 6", "21 11", "21 18", "6 14", "6 18"]
+
+test "each market keeps its own plan, and a reload comes back to the same one" {
+  tab = open_tab("/")
+  tab.press("right")
+  tab.click("Turn About")
+  expect tab.is_disabled("Undo") and tab.is_disabled("Start over")
+  tab.reload()
+  expect tab.texts(css("h2")) == ["Turn About"]
+  tab.click("First Train")
+  expect corners(tab, fan) == fan_nudged
+}
+
+test "leaving a large market with its last awning selected selects the next one's first" {
+  tab = open_tab("/")
+  tab.click("Rush Hour")
+  tab.click("Select the teal boot")
+  tab.click("Lamplighter")
+  expect tab.attribute("Select the red kite", "aria-pressed") == "true"
+}
+
+test "starting over can be undone" {
+  tab = open_tab("/")
+  tab.press("right")
+  tab.click("Start over")
+  expect corners(tab, fan) == fan_at_start
+  tab.click("Undo")
+  expect corners(tab, fan) == fan_nudged
+}
+
+test "a hint places an awning, and the next one hinges it" {
+  tab = open_tab("/")
+  tab.click("Hint")
+  expect corners(tab, ".tint-blue.selected .fixed .cloth") == ["31 22", "31 40", "45 26", "45 36"]
+  expect tab.count(css(".tint-blue .flap")) == 0
+  tab.click("Hint")
+  expect not listed_faults(tab).any(fault => fault.contains("blue"))
+  tab.click("Hint")
+  tab.click("Hint")
+  expect listed_faults(tab) == [] and tab.is_disabled("Hint")
+}
+
+test "another tab's change shows, and can't be undone from here" {
+  tab = open_tab("/")
+  tab.press("left")
+  other = open_tab("/")
+  press_all(other, "right right")
+  expect corners(tab, fan) == fan_nudged and tab.is_disabled("Undo")
+  other.click("Rush Hour")
+  expect tab.texts(css("h2")) == ["First Train"]
+}
+
+test "the game goes on when nothing can be saved" {
+  tab = open_tab("/")
+  tab.set_storage_full(true)
+  press_all(tab, "right right left")
+  expect corners(tab, fan) == fan_nudged
+}
+
+test "a saved plan that doesn't fit is passed over" {
+  saved = each(
+    `{"plans": {"First Train": [{"center": {"x": 1, "y": 1}}]}}`,
+    `{"plans": {"First Train": [{"center": {"x": 9999999999, "y": 1}}]}}`,
+    `{"last_played": "Gone"}`,
+    "nonsense",
+  )
+  tab = open_tab("/")
+  tab.store(:local, "awnings", saved)
+  tab.reload()
+  expect corners(tab, fan) == fan_at_start
+}
