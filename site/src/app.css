@@ -36,8 +36,8 @@ main {
 .briefing h2 { margin: 0 0 0.2rem; font: 700 1.4rem var(--font-heading) }
 .briefing p { margin: 0; font-size: 0.9rem; line-height: 1.4; color: var(--muted-foreground) }
 
-.dispatch { grid-area: train; display: grid; gap: 0.5rem; margin-bottom: 0.75rem }
-.aids { display: grid; grid-auto-flow: column; gap: 0.5rem }
+.dispatch-pane { grid-area: train; margin-bottom: 0.75rem }
+.frame { position: relative }
 
 /* A long list scrolls, so that the page keeps its height while something is being dragged. */
 .findings-pane { grid-area: report; contain: size; overflow-y: auto; padding: 0.75rem; border: 1px solid var(--border); border-radius: var(--radius); background: var(--card) }

@@ -1,7 +1,7 @@
 // Awnings and the Train, a puzzle about folding a market out of a railway's way.
-import icons { Icon }
 import widgets/tooltips
 import ./board { Board }
+import ./dispatch { Dispatch, Verdict }
 import ./game
 import ./keys
 import ./progress
@@ -20,17 +20,11 @@ view Page() {
         <h2>{game.market.name}</h2>
         <p>{game.market.tip}</p>
       </div>
-      <div class="stage"><Board/><Toolbar/></div>
-      <div class="dispatch">
-        <div class="aids">
-          <button disabled={game.faults.is_empty()} on.click={game.give_hint()}>
-            <Icon name={icons.lightbulb}/>"Hint"
-          </button>
-          <button disabled={game.plan == game.market.starting_plan()} on.click={game.start_over()}>
-            <Icon name={icons.eraser}/>"Start over"
-          </button>
-        </div>
+      <div class="stage">
+        <div class="frame"><Board/><Verdict/></div>
+        <Toolbar/>
       </div>
+      <div class="dispatch-pane"><Dispatch/></div>
       <div class="findings-pane"><Report/></div>
     </main>
     <tooltips.Tooltips/>

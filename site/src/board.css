@@ -2,3 +2,6 @@
 #board { touch-action: none; cursor: crosshair }
 #board:not(.drawing) :global(.awning) { cursor: grab }
 #board:not(.drawing) :global(.awning:active) { cursor: grabbing }
+
+/* While the train runs, the cloth turns solid and the working lines fade. */
+.on-show { --cloth-opacity: 0.94; --guide-opacity: 0 }

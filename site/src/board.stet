@@ -5,6 +5,8 @@ import ./picture/awnings { Awning, Posts }
 import ./picture/ground { Ground, Lampposts }
 import ./picture/handles { Handles, Stroke }
 import ./picture/marks { Marks }
+import ./picture/train { Train }
+import ./ride
 import ./rules/rigging { market_height, market_width }
 
 // Only the pointer that began a drag can go on with it, so a second finger does nothing.
@@ -29,19 +31,21 @@ pub view Board() {
     role="img"
     aria-label="The market from above"
     class.drawing={game.tool == :hinge}
+    class.on-show={ride.is_moving or ride.outcome == :cleared}
     on.pointerdown={press(event)}
     on.pointermove={if is_dragging(event) { game.drag_to(place_of(event)) }}
     on.pointerup={if is_dragging(event) { game.let_go() }}
     on.pointercancel={if is_dragging(event) { game.cancel_drag() }}
   >
     <Ground market={game.market} scene={game.scene}/>
+    if ride.nose is some(nose) { <Train track={game.market.track} nose={nose}/> }
     for i, canopy in game.scene.canopies key i {
       <Awning
         index={i}
         rigging={game.plan[i]}
         canopy={canopy}
         is_selected={i == game.selected}
-        is_folded={game.shows_folded}
+        is_folded={game.shows_folded or ride.must_fold(i)}
       />
     }
     <Posts market={game.market} scene={game.scene}/>

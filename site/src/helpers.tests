@@ -30,3 +30,9 @@ pub fn listed_faults(tab: BrowserTab) -> List<Text> { tab.texts(css(".findings l
 pub fn press_all(tab: BrowserTab, keys: Str) {
   for key in keys.split(' ') { tab.press(key) }
 }
+
+pub fn solve_by_hints(tab: BrowserTab) {
+  for _ in 0..12 {
+    if not tab.is_disabled("Hint") { tab.click("Hint") }
+  }
+}

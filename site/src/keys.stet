@@ -2,6 +2,7 @@
 import widgets/shortcuts { Command }
 import ./game
 import ./geometry/grid { Point }
+import ./ride
 
 pub table Action | label: Str                        | keys: Str {
   next_awning    | "Select the next awning"          | "n"
@@ -14,6 +15,7 @@ pub table Action | label: Str                        | keys: Str {
   turn_back      | "Turn counterclockwise"           | "e"
   turn           | "Turn clockwise"                  | "r"
   fold           | "Show the market folded, or open" | "f"
+  train          | "Send the train, or skip ahead"   | "t"
   undo           | "Undo"                            | "mod+z"
   redo           | "Redo"                            | "mod+shift+z"
   cancel         | "Call off a drag"                 | "escape"
@@ -39,6 +41,7 @@ pub fn perform(chosen: Action) {
     :turn_back => game.turn(-1)
     :turn => game.turn(1)
     :fold => game.show_folded(not game.shows_folded)
+    :train => ride.send_or_finish()
     :undo => game.undo_step()
     :redo => game.redo_step()
     :cancel => game.cancel_drag()

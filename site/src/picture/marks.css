@@ -1,4 +1,4 @@
-.mark { opacity: var(--guide-opacity, 1); transition: opacity 0.2s; pointer-events: none }
+.mark { transition: opacity 0.2s; pointer-events: none }
 .mark.dimmed { opacity: 0.2 }
 
 .sunlight { fill: #fff04d; fill-opacity: 0.4 }

@@ -1,0 +1,62 @@
+// The button that sends the train, and what came of it.
+import icons { Icon }
+import ./game
+import ./names
+import ./progress
+import ./ride { Outcome }
+import ./rules/markets { markets }
+
+pub view Dispatch() {
+  <div class="dispatch">
+    <button
+      class="primary send"
+      class.ready={game.faults.is_empty()}
+      on.click={ride.send_or_finish()}
+    >
+      if ride.is_moving {
+        <Icon name={icons.fast_forward}/>"Skip ahead"
+      } else {
+        <Icon name={icons.train_front}/>"Send the train"
+      }
+    </button>
+    <button disabled={game.faults.is_empty()} on.click={game.give_hint()}>
+      <Icon name={icons.lightbulb}/>"Hint"
+    </button>
+    <button disabled={game.plan == game.market.starting_plan()} on.click={game.start_over()}>
+      <Icon name={icons.eraser}/>"Start over"
+    </button>
+  </div>
+}
+
+pub view Verdict() {
+  <div class="verdict" role="status">
+    if ride.outcome is some(outcome) {
+      <div class="notice" class.cleared={outcome == :cleared}>
+        <p>{verdict(outcome)}</p>
+        if outcome == :cleared and next_market() is some(next) {
+          <button class="primary" on.click={game.open_market(next)}>"Next market"</button>
+        }
+      </div>
+    }
+  </div>
+}
+
+fn verdict(outcome: Outcome) -> Text {
+  match outcome {
+    :cleared if next_market() is none =>
+      "That's all {markets.size} markets cleared, and not a mango bruised!"
+    :cleared => "Clear through, and every basket back in the shade!"
+    :scraped => "The train got by, with {game.faults.size.with_noun("problem")} still to put right."
+    :stopped(awning) => "The train had to stop for the {names.awning_name(game.market, awning)}."
+  }
+}
+
+// The next one down the line that hasn't been cleared, going round to the first if need be.
+fn next_market() -> Size? {
+  for offset in 1..markets.size {
+    index = (game.market_index + offset) % markets.size
+    if not progress.is_cleared(markets[index]) { return index }
+  }
+
+  none
+}

@@ -1,0 +1,61 @@
+// The train's run through the market.
+import ./game
+import ./progress
+import ./timetable { Timetable }
+
+// After `scraped`, the train got by, but something else was wrong.
+pub type Outcome = cleared | scraped | stopped(awning: Size)
+
+// This is none while there's no train in the market.
+pub var nose: F64? = none
+pub var outcome: Outcome? = none
+pub live is_moving = @nose is not none and @outcome is none
+
+live schedule = Timetable(game.market.track, game.scene)
+
+pub fn must_fold(awning: Size) -> Bool {
+  @nose is some(position) and @schedule.stalls[awning].must_clear(position)
+}
+
+pub fn send_or_finish() {
+  if @is_moving { finish() } else { send() }
+}
+
+fn send() {
+  game.let_go()
+  game.show_folded(false)
+  (@nose, @outcome) = (@schedule.departure, none)
+}
+
+// Takes the train to the end of its run at once.
+fn finish() {
+  if @schedule.blocker is some(awning) {
+    (@nose, @outcome) = (@schedule.arrival, :stopped(awning))
+  } else if game.faults.is_empty() {
+    (@nose, @outcome) = (none, :cleared)
+    progress.note_cleared(game.market)
+  } else {
+    (@nose, @outcome) = (none, :scraped)
+  }
+}
+
+task creep {
+  run while @is_moving
+
+  var last_frame = await Window.next_frame()
+  while @is_moving {
+    now = await Window.next_frame()
+
+    // A hidden tab gets no frames, so a long gap counts as a short one.
+    position = (@nose else return) + timetable.speed * min(now - last_frame, 100.0) / 1000.0
+    last_frame = now
+    if position < @schedule.arrival { @nose = position } else { finish() }
+  }
+}
+
+// A run only says something about the plan that it began with.
+task call_off {
+  restart on game.plan, game.market_index
+
+  (@nose, @outcome) = (none, none)
+}

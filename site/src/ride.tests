@@ -1,0 +1,79 @@
+import test_tabs { BrowserTab, css, open_tab, wait }
+import ./helpers { press_all, solve_by_hints }
+import ./rules/markets { markets }
+
+with test_tabs
+
+fn verdict(tab: BrowserTab) -> List<Text> { tab.texts(css(".verdict p")) }
+
+fn folded(tab: BrowserTab) -> List<Str> {
+  ["red", "blue", "green"].filter(color => tab.count(css(".folded.tint-{color}")) == 1)
+}
+
+test "the market folds and reopens in a ripple, and is then cleared" {
+  tab = open_tab("/")
+  tab.set_frame_rate(20)
+  solve_by_hints(tab)
+  tab.click("Send the train")
+
+  var stages: List<Text> = [folded(tab).join(" ")]
+  for _ in 0..90 {
+    wait(100ms)
+    now = folded(tab).join(" ")
+    if stages.last() != now { stages.push(now) }
+  }
+
+  expect stages == ["", "red", "red blue", "red blue green", "blue green", "green", ""]
+  expect verdict(tab) == ["Clear through, and every basket back in the shade!"]
+  tab.click("Next market")
+  expect tab.texts(css("h2")) == ["Turn About"] and verdict(tab) == []
+  tab.reload()
+  expect tab.count(css(".station.cleared")) == 1 and tab.is_visible("First Train, cleared")
+}
+
+test "the train stops short of an awning that's in its way, and leaves when that's moved" {
+  tab = open_tab("/")
+  tab.set_frame_rate(20)
+  tab.click("Send the train")
+  wait(6s)
+  expect verdict(tab) == ["The train had to stop for the green kite."]
+
+  // The kite's tail meets the track at x = 59.43, and the track is measured from x = 36.
+  expect tab.attribute(css(".train"), "transform") == "translate(22.93 0)"
+  press_all(tab, "n n up")
+  expect tab.count(css(".train")) == 0 and verdict(tab) == []
+}
+
+test "a train that gets by doesn't clear a market that has other faults" {
+  tab = open_tab("/")
+  press_all(tab, "n n up t t")
+  expect verdict(tab) == ["The train got by, with 8 problems still to put right."]
+  expect tab.count(css(".station.cleared")) == 0
+}
+
+test "changing the plan or the market calls the train off" {
+  tab = open_tab("/")
+  tab.set_frame_rate(10)
+  solve_by_hints(tab)
+  tab.click("Send the train")
+  wait(2s)
+  expect tab.count(css(".train")) == 1
+  tab.click(each("Nudge left", "Undo", "Rush Hour"))
+  wait(10s)
+  expect tab.count(css(".train, .folded, .station.cleared")) == 0 and verdict(tab) == []
+}
+
+test "the markets can be played to the end, and one that was skipped comes round again" {
+  set_time_limit(120s)
+  tab = open_tab("/")
+  tab.click("Turn About")
+  for played in 1..=markets.size {
+    expect tab.texts(css("h2")) == [markets[played % markets.size].name]
+    solve_by_hints(tab)
+    tab.click("Send the train")
+    tab.click("Skip ahead")
+    if played < markets.size { tab.click("Next market") }
+  }
+
+  expect verdict(tab) == ["That's all 8 markets cleared, and not a mango bruised!"]
+}
