@@ -5,6 +5,7 @@ import ./picture/awnings { Awning, Posts }
 import ./picture/ground { Ground, Lampposts }
 import ./picture/handles { Handles, Stroke }
 import ./picture/marks { Marks }
+import ./picture/shoppers { Shoppers }
 import ./picture/train { Train }
 import ./ride
 import ./rules/rigging { market_height, market_width }
@@ -38,6 +39,7 @@ pub view Board() {
     on.pointercancel={if is_dragging(event) { game.cancel_drag() }}
   >
     <Ground market={game.market} scene={game.scene}/>
+    <Shoppers key={game.market_index} market={game.market} nose={ride.nose}/>
     if ride.nose is some(nose) { <Train track={game.market.track} nose={nose}/> }
     for i, canopy in game.scene.canopies key i {
       <Awning
