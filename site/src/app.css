@@ -1,7 +1,7 @@
 /* The board is as large as it can be with the toolbar still in the window. */
 .page {
   --side-width: 20rem;
-  max-width: max(62rem, calc((100dvh - 11.5rem) * 1.5 + var(--side-width) + 3.75rem));
+  max-width: max(62rem, calc((100dvh - 10rem) * 1.5 + var(--side-width) + 3.75rem));
   margin: 0 auto;
   padding: 0 1.25rem 1rem;
 }

@@ -51,8 +51,8 @@ pub view Board() {
       />
     }
     <Posts market={game.market} scene={game.scene}/>
-    <Lampposts market={game.market} scene={game.scene}/>
     <Marks market={game.market} scene={game.scene} faults={game.faults} spotlight={game.spotlight}/>
+    <Lampposts market={game.market} scene={game.scene}/>
     <Handles awning={game.selected} rigging={game.plan[game.selected]}/>
     if game.drag is some(drag) and drag.grip == :pen { <Stroke from={drag.from} to={drag.to}/> }
   </svg>

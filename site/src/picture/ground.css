@@ -10,8 +10,9 @@
 .rails { stroke: #dfe3e6; stroke-width: 0.26 }
 .limit { fill: none; stroke: #6d6253; stroke-width: 0.14 }
 
-.wicker { fill: #d29d55; stroke: #7a5122; stroke-width: 0.1; stroke-linejoin: round }
-.weave { fill: none; stroke: #9a6a30; stroke-width: 0.26; stroke-dasharray: 0.16 0.24 }
+.wicker { fill: var(--tint); stroke: var(--tint-dark); stroke-width: 0.1; stroke-linejoin: round }
+.weave { fill: none; stroke: #f3dcae; stroke-width: 0.2; stroke-dasharray: 0.12 0.347 }
+.weave.shared { stroke: var(--tint); stroke-width: 0.46; stroke-dasharray: 1.4 }
 .hollow { fill: #5d3d1a; stroke: none }
 .fruit { stroke-width: 0.07 }
 .stalk { stroke-width: 0.1 }

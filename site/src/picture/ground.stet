@@ -7,8 +7,11 @@ import ../names { Produce }
 import ../rules/market { Market, Track }
 import ../rules/rigging { market_height, market_width }
 import ../rules/scene { Scene }
+import ../stalls
 
 pub view Ground(market: Market, scene: Scene) {
+  live keepers = stalls.keepers(market)
+
   <defs>
     <pattern id="paving" width="8" height="4" patternUnits="userSpaceOnUse">
       <rect class="slab pale" width="4" height="2"/>
@@ -23,7 +26,12 @@ pub view Ground(market: Market, scene: Scene) {
   <rect fill="url(#paving)" width={market_width} height={market_height}/>
   <Railway track={market.track} ground={scene.track}/>
   for i, center in market.baskets key i {
-    <Basket center={center} rim={scene.baskets[i]} produce={names.produce_in(market, i)}/>
+    <Basket
+      center={center}
+      rim={scene.baskets[i]}
+      produce={names.produce_in(market, i)}
+      keepers={@keepers[i]}
+    />
   }
 }
 
@@ -45,16 +53,21 @@ view Railway(track: Track, ground: Shape) {
   <path class="limit" d={@bed}/>
 }
 
-view Basket(center: Point, rim: Shape, produce: Produce) {
+// The rim is woven in the color of the awning that the basket is meant for.
+view Basket(center: Point, rim: Shape, produce: Produce, keepers: (Size, Size)) {
   <g class="basket" data-produce={produce.name}>
     <title>{produce.name}</title>
-    <path class="wicker" d={outline.path(rim)}/>
+    <path class="wicker tint-{names.color_of(keepers.0).name}" d={outline.path(rim)}/>
     <g
       transform="translate({center.x} {center.y}) rotate({center.x * 37 + center.y * 11})"
       fill={produce.color}
       stroke={produce.accent}
     >
-      <circle class="weave" r="1.78"/>
+      <circle
+        class="weave tint-{names.color_of(keepers.1).name}"
+        class.shared={keepers.0 != keepers.1}
+        r="1.78"
+      />
       <circle class="hollow" r="1.55"/>
       match produce.heap {
         :large => <Ring count={3} distance={0.78} size={0.8}/>

@@ -1,8 +1,8 @@
 .mark { transition: opacity 0.2s; pointer-events: none }
 .mark.dimmed { opacity: 0.2 }
 
-.sunlight { fill: #fff04d; fill-opacity: 0.4 }
-.lit .sunlight { fill-opacity: 0.8 }
+.sunlight { fill: #fff9c4; fill-opacity: 0.22 }
+.lit .sunlight { fill: #fff04d; fill-opacity: 0.8 }
 .halo { fill: #fffbe0; stroke: #d98200; stroke-width: 0.1 }
 .rays { fill: none; stroke: #ef8f00; stroke-width: 0.3; stroke-dasharray: 0.2 0.365 }
 .disk { fill: #f7a600 }

@@ -28,7 +28,10 @@ pub view Marks(market: Market, scene: Scene, faults: Set<Fault>, spotlight: Faul
         :unshaded(basket) => {
           center = market.baskets[basket]
           <path class="sunlight" d={outline.path(ground)}/>
-          <g class="sun" transform="translate({F64(center.x) + 1.5} {F64(center.y) - 1.5})">
+          <g
+            class="sun"
+            transform="translate({F64(center.x) + 1.5} {F64(center.y) - 1.5}) scale(0.85)"
+          >
             <circle class="halo" r="1.05"/>
             <circle class="rays" r="0.72"/>
             <circle class="disk" r="0.42"/>

@@ -8,7 +8,7 @@ import ./rigging { Hinge, Rigging }
 pub const markets: List<Market> = [
   Market {
     name: "First Train",
-    tip: "The red fan is done, as an example. Drag each of the others over its baskets, then draw a hinge across it, beside the track.",
+    tip: "The red fan is done, as an example. Drag each of the others over the baskets of its color, then draw a hinge across it, beside the track.",
     track: Track { through: Point(36, 24), heading: 0 },
     baskets: points([
       (15, 18), (8, 16), (11, 12), (18, 14), (38, 30), (43, 33), (33, 31), (39, 35), (61, 18),
