@@ -1,5 +1,5 @@
 import test_tabs { css, open_tab }
-import ./helpers { corners }
+import ./helpers { corners, listed_faults, press_all, solve_by_hints }
 
 with test_tabs
 
@@ -24,14 +24,9 @@ test "an awning is drawn in two parts, with an outline where its flap will land"
 
 test "the first market's faults are listed, and marked on the board" {
   tab = open_tab("/")
-  expect tab.texts(css(".topic-shade li")) == [
-    "The coconuts are in the sun.",
-    "The beans are in the sun.",
-    "The guavas are in the sun.",
-    "The chilies are in the sun.",
-    "The limes are in the sun.",
-    "The cabbages are in the sun.",
-  ]
+  expect tab.is_visible("These are in the sun:")
+  expect tab.texts(css(".topic-shade li"))
+    == ["coconuts", "beans", "guavas", "chilies", "limes", "cabbages"]
   expect tab.texts(css(".topic-clearance li")) == ["The green kite is in the train's way."]
   expect tab.texts(css(".topic-rigging li"))
     == ["The blue skirt needs a hinge across it.", "The green kite needs a hinge across it."]
@@ -48,4 +43,34 @@ test "pointing at a fault in the list picks it out on the board" {
   expect tab.count(css(".lit .collision")) == 1 and tab.count(css(".dimmed")) == 8
   tab.hover(css("h1"))
   expect tab.count(css(".lit, .dimmed")) == 0
+}
+
+test "a flap that lands on a lamppost or on a neighbor is named with what it hits" {
+  tab = open_tab("/")
+  tab.click("Rush Hour")
+  solve_by_hints(tab)
+
+  // The green sail's flap then reaches over lamppost F, as far as the purple swallow's.
+  tab.click("Select the green sail")
+  press_all(tab, "right right right")
+  expect tab.texts(css(".topic-clearance li")) == [
+    "The green sail hits lamppost F.",
+    "The green sail and the purple swallow fold into each other.",
+  ]
+  expect tab.count(css(".collision")) == 2
+}
+
+test "an awning that's slid off its post is listed, and the post is ringed" {
+  tab = open_tab("/")
+  press_all(tab, "n n up n right right right")
+  expect listed_faults(tab).has("The fixed part of the red fan doesn't cover its post.")
+  expect (tab.attribute(css(".stray"), "cx"), tab.attribute(css(".stray"), "cy"))
+    == (some("15"), some("9"))
+}
+
+test "a fault that's put right while it's pointed at doesn't leave the others dimmed" {
+  tab = open_tab("/")
+  tab.hover(css("li", text: "The green kite is in the train's way."))
+  press_all(tab, "n n up")
+  expect tab.count(css(".dimmed")) == 0
 }

@@ -42,11 +42,12 @@ pub fn produce_in(market: Market, basket: Size) -> Produce {
   Produce.all[(market.name.size + basket) % Produce.all.size]
 }
 
+// A basket gets just its name, since many are often listed together under one sentence.
 pub fn describe(market: Market, fault: Fault) -> Text {
   match fault {
     :off_post(i) => "The fixed part of the {awning_name(market, i)} doesn't cover its post."
     :unhinged(i) => "The {awning_name(market, i)} needs a hinge across it."
-    :unshaded(i) => "The {produce_in(market, i).name} are in the sun."
+    :unshaded(i) => produce_in(market, i).name
     :on_track(i) => "The {awning_name(market, i)} is in the train's way."
     :on_lamppost(i, j) => "The {awning_name(market, i)} hits lamppost {lamppost_letter(j)}."
     :clash(i, j) =>

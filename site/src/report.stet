@@ -40,6 +40,7 @@ view Findings(topic: Topic, title: Str, all_clear: Str, children: view()) {
     if @faults.is_empty() {
       <p>{all_clear}</p>
     } else {
+      if topic == :shade { <p>"These are in the sun:"</p> }
       <ul>
         for fault in @faults key fault {
           <li on.pointerenter={game.shine_on(fault)} on.pointerleave={game.shine_on(none)}>

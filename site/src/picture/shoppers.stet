@@ -16,9 +16,9 @@ pub view Shoppers(market: Market, nose: F64?) {
         if i % 3 == 0 {
           <rect class="bag" x="-0.3" y="1" width="1.1" height="0.55" rx="0.15"/>
         }
-        <ellipse class="shoulders" rx="0.6" ry="1.2"/>
-        <circle class="head" cx="0.15" r="0.5"/>
-        if i % 2 == 0 {
+        <rect class="shoulders" x="-0.6" y="-1.15" width="1.05" height="2.3" rx="0.5"/>
+        <circle class="head" cx="0.25" r="0.55"/>
+        if i % 4 != 1 {
           <circle class="hat" cx="0.15" r="0.88"/>
           <circle class="hat" cx="0.15" r="0.35"/>
         }

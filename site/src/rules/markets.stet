@@ -42,7 +42,7 @@ pub const markets: List<Market> = [
   },
   Market {
     name: "Good Neighbors",
-    tip: "One basket here is too awkward for a single awning. Two can share it.",
+    tip: "The mackerel lie between two stalls. Two awnings can share the job of shading one basket.",
     track: Track { through: Point(36, 24), heading: 0 },
     baskets: points([
       (19, 18), (8, 14), (15, 13), (25, 24), (25, 34), (19, 30), (55, 18), (44, 13), (56, 13),
