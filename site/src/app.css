@@ -20,6 +20,8 @@ header { display: flex; flex-wrap: wrap; align-items: center; gap: 0.5rem 1.25re
 h1 { margin: 0 auto 0 0; font-size: 1.75rem; letter-spacing: -0.01em }
 h1 em { color: var(--primary-text); font-weight: 400 }
 
+.extras { display: flex }
+
 nav { display: flex; gap: 0.7rem; background: linear-gradient(#8a755c 0 0) center / 100% 3px no-repeat }
 .station { display: grid; place-items: center; width: 2rem; height: 2rem; padding: 0; border: 2px solid #8a755c; border-radius: 50%; background: var(--card); font-weight: 700; font-size: 0.9rem }
 .station.cleared { background: #1d7440; border-color: #1d7440; color: #fff }

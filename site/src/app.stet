@@ -3,6 +3,7 @@ import widgets/tooltips
 import ./board { Board }
 import ./dispatch { Dispatch, Verdict }
 import ./game
+import ./help { Help }
 import ./keys
 import ./progress
 import ./report { Report }
@@ -13,6 +14,7 @@ view Page() {
   <div class="page" on.keydown={keys.press(event)}>
     <header>
       <h1>"Awnings " <em>"and the"</em> " Train"</h1>
+      <div class="extras"><Help/></div>
       <Stations/>
     </header>
     <main>

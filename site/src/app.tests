@@ -74,3 +74,24 @@ test "a fault that's put right while it's pointed at doesn't leave the others di
   press_all(tab, "n n up")
   expect tab.count(css(".dimmed")) == 0
 }
+
+test "the help gives the rules and the keys, and keys pressed there don't move anything" {
+  tab = open_tab("/")
+  tab.click("How to play")
+  expect tab.has_text(css("dialog"), "Just touching is fine.")
+  expect tab.has_text(css("dialog"), "Select the next awning")
+  press_all(tab, "right escape")
+  expect tab.count(css("dialog")) == 0 and tab.is_disabled("Undo")
+}
+
+test "the page fits a phone" {
+  tab = open_tab("/")
+  tab.resize(360, 740)
+  tab.click("Rush Hour")
+  expect not tab.overflows_horizontally(css("html"))
+}
+
+test "random clicks and keys never break the page" {
+  set_time_limit(120s)
+  open_tab("/").run_random_steps(80)
+}

@@ -1,4 +1,5 @@
 .dispatch { display: grid; grid-template-columns: 1fr 1fr; gap: 0.5rem }
+.dispatch button:not(.send) { background: var(--card); border: 1px solid var(--border) }
 .send { grid-column: 1 / -1; min-height: 2.75rem; font-size: 1rem }
 .send.ready, .cleared button { background: #1d7440; color: #fff }
 

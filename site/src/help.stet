@@ -1,0 +1,70 @@
+// The rules and the keys, for the player.
+import icons { Icon }
+import widgets/dialog
+import widgets/shortcuts
+import ./keys
+
+pub view Help() {
+  var is_open = false
+
+  <button class="ghost" on.click={@is_open = true}>
+    <Icon name={icons.circle_question_mark}/>"How to play"
+  </button>
+  if @is_open {
+    <dialog.Dialog class="help" aria-label="How to play" on.close={@is_open = false}>
+      <header>
+        <h2>"How to play"</h2>
+        <button class="ghost icon" aria-label="Close" on.click={@is_open = false}>
+          <Icon name={icons.x}/>
+        </button>
+      </header>
+      <div class="pages">
+        <Rules/>
+        <shortcuts.Sheet commands={keys.commands}/>
+      </div>
+    </dialog.Dialog>
+  }
+}
+
+view Rules() {
+  <div class="rules">
+    <Diagram/>
+    <p>
+      "Place each awning, and draw one hinge across it. When the train comes, the side that's away "
+      "from the post flips over, and lands as its own mirror image."
+    </p>
+    <ul>
+      <li>
+        <b>"Open,"</b> " the awnings must shade all of every basket. They may overlap anything."
+      </li>
+      <li>
+        <b>"Folded,"</b> " each must miss the track, the lampposts and the other awnings' flaps. "
+        "Just touching is fine."
+      </li>
+      <li><b>"The fixed part"</b> " of each must cover its own post."</li>
+    </ul>
+    <p>
+      "The shoppers step aside, and the train passes over the baskets. They've done this before."
+    </p>
+  </div>
+}
+
+// The flap's corners at (13, 15) and (26, 13) land at (13, 3) and (26, 5), across y = 9.
+view Diagram() {
+  <svg
+    class="tint-red"
+    viewBox="0 1.5 48 15"
+    role="img"
+    aria-label="A flap, and where it lands across its hinge"
+  >
+    <path class="cloth" d="M9 5.5H21L23.2 9H10.5Z"/>
+    <path class="cloth flap" d="M10.5 9H23.2L26 13L13 15Z"/>
+    <path class="landing" d="M10.5 9L13 3L26 5L23.2 9"/>
+    <path class="hinge" d="M8 9H26"/>
+    <circle class="post" cx="16" cy="7" r="0.7"/>
+    <text x="28" y="5.4">"where the flap lands"</text>
+    <text x="28" y="9.5">"the hinge"</text>
+    <text x="28" y="13.6">"the flap, open"</text>
+    <text x="8" y="7" text-anchor="end">"fixed part"</text>
+  </svg>
+}
