@@ -8,13 +8,14 @@ import ./keys
 import ./progress
 import ./report { Report }
 import ./rules/markets { markets }
+import ./sound { SoundSwitch }
 import ./toolbar { Toolbar }
 
 view Page() {
   <div class="page" on.keydown={keys.press(event)}>
     <header>
       <h1>"Awnings " <em>"and the"</em> " Train"</h1>
-      <div class="extras"><Help/></div>
+      <div class="extras"><Help/><SoundSwitch/></div>
       <Stations/>
     </header>
     <main>

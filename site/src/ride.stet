@@ -1,6 +1,7 @@
 // The train's run through the market.
 import ./game
 import ./progress
+import ./sound
 import ./timetable { Timetable }
 
 // After `scraped`, the train got by, but something else was wrong.
@@ -24,6 +25,7 @@ pub fn send_or_finish() {
 fn send() {
   game.let_go()
   game.show_folded(false)
+  sound.horn()
   (@nose, @outcome) = (@schedule.departure, none)
 }
 
@@ -31,12 +33,23 @@ fn send() {
 fn finish() {
   if @schedule.blocker is some(awning) {
     (@nose, @outcome) = (@schedule.arrival, :stopped(awning))
+    sound.horn()
   } else if game.faults.is_empty() {
     (@nose, @outcome) = (none, :cleared)
     progress.note_cleared(game.market)
+    sound.fanfare()
   } else {
     (@nose, @outcome) = (none, :scraped)
   }
+}
+
+fn advance_to(position: F64) {
+  for awning, stall in @schedule.stalls {
+    is_folding = stall.must_clear(position)
+    if is_folding != must_fold(awning) { sound.flap(awning, is_folding) }
+  }
+
+  @nose = position
 }
 
 task creep {
@@ -49,7 +62,7 @@ task creep {
     // A hidden tab gets no frames, so a long gap counts as a short one.
     position = (@nose else return) + timetable.speed * min(now - last_frame, 100.0) / 1000.0
     last_frame = now
-    if position < @schedule.arrival { @nose = position } else { finish() }
+    if position < @schedule.arrival { advance_to(position) } else { finish() }
   }
 }
 

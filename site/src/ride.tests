@@ -4,6 +4,13 @@ import ./rules/markets { markets }
 
 with test_tabs
 
+// Sound needs a real browser, in which a whole run is slow.
+fn quiet_tab() -> BrowserTab {
+  tab = open_tab("/")
+  tab.click("Sound")
+  tab
+}
+
 fn verdict(tab: BrowserTab) -> List<Text> { tab.texts(css(".verdict p")) }
 
 fn folded(tab: BrowserTab) -> List<Str> {
@@ -11,7 +18,7 @@ fn folded(tab: BrowserTab) -> List<Str> {
 }
 
 test "the market folds and reopens in a ripple, and is then cleared" {
-  tab = open_tab("/")
+  tab = quiet_tab()
   tab.set_frame_rate(20)
   solve_by_hints(tab)
   tab.click("Send the train")
@@ -32,7 +39,7 @@ test "the market folds and reopens in a ripple, and is then cleared" {
 }
 
 test "the train stops short of an awning that's in its way, and leaves when that's moved" {
-  tab = open_tab("/")
+  tab = quiet_tab()
   tab.set_frame_rate(20)
   tab.click("Send the train")
   wait(6s)
@@ -45,14 +52,14 @@ test "the train stops short of an awning that's in its way, and leaves when that
 }
 
 test "a train that gets by doesn't clear a market that has other faults" {
-  tab = open_tab("/")
+  tab = quiet_tab()
   press_all(tab, "n n up t t")
   expect verdict(tab) == ["The train got by, with 8 problems still to put right."]
   expect tab.count(css(".station.cleared")) == 0
 }
 
 test "changing the plan or the market calls the train off" {
-  tab = open_tab("/")
+  tab = quiet_tab()
   tab.set_frame_rate(10)
   solve_by_hints(tab)
   tab.click("Send the train")
@@ -65,7 +72,7 @@ test "changing the plan or the market calls the train off" {
 
 test "the markets can be played to the end, and one that was skipped comes round again" {
   set_time_limit(120s)
-  tab = open_tab("/")
+  tab = quiet_tab()
   tab.click("Turn About")
   for played in 1..=markets.size {
     expect tab.texts(css("h2")) == [markets[played % markets.size].name]
@@ -76,4 +83,25 @@ test "the markets can be played to the end, and one that was skipped comes round
   }
 
   expect verdict(tab) == ["That's all 8 markets cleared, and not a mango bruised!"]
+}
+
+test "the sound stays off once it's turned off, and the train runs without it" {
+  tab = open_tab("/")
+  expect tab.attribute("Sound", "aria-pressed") == "true"
+  tab.click("Sound")
+  tab.reload()
+  expect tab.attribute("Sound", "aria-pressed") == "false"
+  press_all(tab, "t t")
+  expect verdict(tab) == ["The train had to stop for the green kite."]
+}
+
+test "the train runs with the sound on" {
+  tab = open_tab("/")
+  tab.set_frame_rate(10)
+  solve_by_hints(tab)
+  tab.click("Send the train")
+  wait(1s)
+  expect folded(tab) == ["red"]
+  tab.click("Skip ahead")
+  expect tab.is_visible("Next market")
 }
