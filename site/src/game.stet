@@ -3,6 +3,7 @@ import extra/undo
 import ./geometry/grid { Point }
 import ./geometry/outline { Vector }
 import ./gesture { Change, Drag, Grip }
+import ./hints
 import ./progress
 import ./rules/inspection { Fault }
 import ./rules/markets { markets }
@@ -102,19 +103,10 @@ fn with_first_hinge(rigging: Rigging) -> Rigging {
 
 pub fn start_over() { settle(@market.starting_plan()) }
 
-// Gives away one step of a solution: where an awning hangs, and once it's there, its hinge. That's
-// for the selected awning, or for another if that one has nothing left to give.
 pub fn give_hint() {
-  solution = @market.solution()
-  for offset in 0..solution.size {
-    awning = (@selected + offset) % solution.size
-    (current, answer) = (@settled[awning], solution[awning])
-    if current == answer { continue }
-    is_in_place = current.center == answer.center and current.turns == answer.turns
-    @selected = awning
-    rerig(if is_in_place { answer } else { Rigging { ..answer, hinge: none } })
-    return
-  }
+  hint = hints.next_hint(@market, @settled, @selected) else return
+  @selected = hint.awning
+  rerig(hint.rigging)
 }
 
 pub fn undo_step() {

@@ -1,0 +1,40 @@
+// Gives away a solution one step at a time: where an awning hangs, and once it's there, its hinge.
+import ./gesture { Change }
+import ./rules/inspection { Fault }
+import ./rules/market { Market }
+import ./rules/rigging { Rigging }
+import ./rules/scene { Scene }
+import ./stalls
+
+// Most awnings can be rigged in many ways, so one that's in no trouble is left as the player has
+// it. Of the rest, the selected one comes first. Returns none if nothing's wrong.
+pub fn next_hint(market: Market, plan: [Rigging], selected: Size) -> Change? {
+  solution = market.solution()
+  troubled = awnings_in_trouble(market, plan)
+  for offset in 0..plan.size {
+    awning = (selected + offset) % plan.size
+    (current, answer) = (plan[awning], solution[awning])
+    if current == answer or not troubled.has(awning) { continue }
+    is_in_place = current.center == answer.center and current.turns == answer.turns
+    return Change {
+      awning,
+      rigging: if is_in_place { answer } else { Rigging { ..answer, hinge: none } },
+    }
+  }
+
+  none
+}
+
+fn awnings_in_trouble(market: Market, plan: [Rigging]) -> List<Size> {
+  keepers = stalls.keepers(market)
+  var troubled = List<Size>()
+  for fault in inspection.faults(Scene(market, plan)) {
+    match fault {
+      :off_post(i) | :unhinged(i) | :on_track(i) | :on_lamppost(i, _) => troubled.push(i)
+      :clash(i, j) => troubled.extend([i, j])
+      :unshaded(basket) => troubled.extend([keepers[basket].0, keepers[basket].1])
+    }
+  }
+
+  troubled
+}

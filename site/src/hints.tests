@@ -1,0 +1,27 @@
+import ./geometry/grid { Point }
+import ./rules/markets { markets }
+
+type Step = Int where -2 <= it <= 2
+type MarketNumber = Int where 0 <= it < 8
+
+test "a hint leaves alone an awning that works, though it isn't as the solution has it" {
+  var plan = markets[0].starting_plan()
+  plan[0] = plan[0].with_hinge_moved(Point(0, -1))
+  expect next_hint(markets[0], plan, 0)?.awning == 1
+}
+
+test "hints lead from a near miss to a plan that works" (
+  number: MarketNumber,
+  slips: [(Step, Step); 6],
+) {
+  set_time_limit(120s)
+  market = markets[number]
+  var plan = market.solution()
+  for i in 0..plan.size { plan[i] = plan[i].moved(Point(slips[i].0, slips[i].1)) }
+  for _ in 0..2 * plan.size {
+    hint = next_hint(market, plan, 0) else break
+    plan[hint.awning] = hint.rigging
+  }
+
+  expect inspection.faults(Scene(market, plan)).is_empty()
+}
