@@ -34,9 +34,10 @@ pub data Track { through: Point, heading: Heading = 0 }
 
 // The strip that the train needs to itself.
 pub fn Track.ground(self) -> Shape {
-  middle = Side.right_of(@through, heading.step(@heading))
-
-  // A side's depth is a distance times the length of its step.
+  // A side's depth is a distance times the length of its step. With a long step, rounding the
+  // margin hardly narrows a slanting track.
+  step = heading.step(@heading)
+  middle = Side.right_of(@through, Point(20 * step.x, 20 * step.y))
   margin = ((middle.a * middle.a + middle.b * middle.b) * track_width * track_width).isqrt() / 2
   Shape.of(Region { sides: [widened(middle, margin), widened(middle.opposite(), margin)] })
 }
