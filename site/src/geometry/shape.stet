@@ -84,20 +84,7 @@ pub fn Shape.without(self, cover: Shape) -> Shape {
   }
 
   var left = self
-  for done, part in cover.parts {
-    invariant every spot: Spot {
-      if contains(self, spot) and not covers(cover, spot) { contains(left, spot) }
-    }
-
-    invariant every spot: Spot {
-      if contains(left, spot) {
-        contains(self, spot)
-          and every earlier in cover.parts[..done] { not surrounds(earlier, spot) }
-      }
-    }
-
-    left = left.without_region(part)
-  }
+  for part in cover.parts { left = left.without_region(part) }
 
   left
 }

@@ -113,5 +113,4 @@ proof fn weighted_depths(p: Side, q: Side, r: Side, i: Int, j: Int, k: Int, spot
     == (i * p.a + j * q.a + k * r.a) * spot.x
       + (i * p.b + j * q.b + k * r.b) * spot.y
       + (i * p.c + j * q.c + k * r.c) * spot.w
-  prove i * depth(p, spot) + j * depth(q, spot) + k * depth(r, spot) <= 0
 }

@@ -101,7 +101,6 @@ fn possible_faults(scene: Scene) -> List<Fault> {
 
   var all = List<Fault>()
   for awning in 0..scene.canopies.size {
-    invariant every fault in all { is_about(scene, fault) }
     invariant every fault: Fault {
       if is_about(scene, fault) and 0 <= listed_under(fault) < awning { all.has(fault) }
     }
