@@ -8,10 +8,11 @@ import ./rules/markets { markets }
 
 pub view Dispatch() {
   <div class="dispatch">
+    // The second half of a double click would skip the run that the first began.
     <button
       class="primary send"
       class.ready={game.faults.is_empty()}
-      on.click={ride.send_or_finish()}
+      on.click={if event.click_count < 2 { ride.send_or_finish() }}
     >
       if ride.is_moving {
         <Icon name={icons.fast_forward}/>"Skip ahead"

@@ -26,7 +26,10 @@ pub live commands = Action.all.map(it => Command { id: it, label: it.label, keys
 var listener = shortcuts.Listener()
 
 pub fn press(event: KeyEvent) {
-  if @listener.press(event, @commands) is some(chosen) { perform(chosen) }
+  chosen = @listener.press(event, @commands) else return
+
+  // Holding a key down mustn't flick a switch back and forth.
+  if not (event.repeat and chosen is :fold | :train) { perform(chosen) }
 }
 
 pub fn perform(chosen: Action) {

@@ -25,6 +25,7 @@ pub fn send_or_finish() {
 fn send() {
   game.let_go()
   game.show_folded(false)
+  Window.scroll_into_view("board")
   sound.horn()
   (@nose, @outcome) = (@schedule.departure, none)
 }

@@ -105,3 +105,9 @@ test "the train runs with the sound on" {
   tab.click("Skip ahead")
   expect tab.is_visible("Next market")
 }
+
+test "a double click sends the train, and doesn't skip its run" {
+  tab = quiet_tab()
+  tab.double_click(css(".send"))
+  expect tab.is_visible("Skip ahead") and verdict(tab) == []
+}
