@@ -95,3 +95,40 @@ test "random clicks and keys never break the page" {
   set_time_limit(120s)
   open_tab("/").run_random_steps(80)
 }
+
+test "only the part of a basket that's in the sun is lit" {
+  tab = open_tab("/")
+  solve_by_hints(tab)
+
+  // That brings the red fan's right edge to x = 19, across the lychees at (18, 14).
+  tab.click("Select the red fan")
+  tab.press("left")
+  expect listed_faults(tab) == ["lychees"]
+  expect corners(tab, ".sunlight") == ["19 12.2", "19 15.8", "20 13.2", "20 14.8"]
+}
+
+test "a lamppost, a post and a basket's color are drawn from the market's own data" {
+  tab = open_tab("/")
+  tab.click("Turn About")
+
+  // Lamppost B is 3 wide at (15, 40), and the green post is 2 wide at (59, 35).
+  expect corners(tab, ".lamppost + .lamppost .iron") == [
+    "13.5 39.4", "13.5 40.6", "14.4 38.5", "14.4 41.5",
+    "15.6 38.5", "15.6 41.5", "16.5 39.4", "16.5 40.6",
+  ]
+  expect corners(tab, ".tint-green .post")
+    == ["58 34.6", "58 35.4", "58.6 34", "58.6 36", "59.4 34", "59.4 36", "60 34.6", "60 35.4"]
+  expect ["red", "blue", "green"].map(it => tab.count(css(".wicker.tint-{it}"))) == [3, 4, 3]
+
+  // The tip names the basket that's shared.
+  tab.click("Good Neighbors")
+  expect tab.count(css("[data-produce=mackerel] .shared")) == 1
+}
+
+test "the rails of a slanting track run along its bed" {
+  tab = open_tab("/")
+  tab.click("Lantern Row")
+
+  // This track goes down 1 for every 4 across.
+  expect tab.count(css(`[transform^="translate(36 24) rotate(14.03"] > .rails`)) == 1
+}

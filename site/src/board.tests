@@ -81,3 +81,22 @@ test "an awning that's dragged off the board stays within reach" {
   drag(tab, (60.0, 6.0), (95.0, 6.0))
   expect corners(tab, kite) == ["64 6", "72 0", "72 20", "80 6"]
 }
+
+test "in the folded view, a flap isn't picked up where it would be when open" {
+  tab = open_tab("/")
+  tab.click("Folded")
+  drag(tab, (15.0, 24.0), (17.0, 24.0))
+  expect tab.is_disabled("Undo")
+  tab.click("Folded")
+  drag(tab, (15.0, 24.0), (17.0, 24.0))
+  expect not tab.is_disabled("Undo")
+}
+
+test "sending the train in the middle of a drag sets the awning down first" {
+  tab = open_tab("/")
+  hold(tab, (60.0, 6.0), (59.0, 12.0))
+  tab.press("t")
+  tab.point_at(css("#board"), 40.0, 12.0)
+  tab.pointer_up()
+  expect corners(tab, kite) == ["51 12", "59 26", "59 6", "67 12"] and tab.is_visible("Skip ahead")
+}
