@@ -11,6 +11,14 @@ import ./rules/markets { markets }
 import ./sound { SoundSwitch }
 import ./toolbar { Toolbar }
 
+// Nothing else saves, so no new handler can get round the proof that `note_cleared` asks for.
+claim never uses Storage.set except [
+  progress.note_cleared,
+  progress.note_playing,
+  progress.save_plan,
+  SoundSwitch,
+]
+
 view Page() {
   <div class="page" on.keydown={keys.press(event)}>
     <header>

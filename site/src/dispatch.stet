@@ -2,8 +2,9 @@
 import icons { Icon }
 import ./game
 import ./names
+import ./outcome { Outcome }
 import ./progress
-import ./ride { Outcome }
+import ./ride
 import ./rules/markets { markets }
 
 pub view Dispatch() {

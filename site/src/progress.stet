@@ -1,9 +1,11 @@
 // What the browser keeps between visits. Markets are known by name, so that more can be added.
 import json { Json }
 import storage
+import ./rules/inspection { faults }
 import ./rules/market { Market }
 import ./rules/markets { markets }
 import ./rules/rigging { Rigging }
+import ./rules/scene { Scene }
 
 data Saved {
   last_played: Text = "",
@@ -39,4 +41,9 @@ pub fn save_plan(market: Market, plan: [Rigging]) {
 
 pub fn is_cleared(market: Market) -> Bool { @store.value.cleared.has(market.name) }
 
-pub fn note_cleared(market: Market) { _ = @store.change(saved => saved.cleared.add(market.name)) }
+// Every caller has to prove that it has a plan for this market with nothing wrong in it.
+pub fn note_cleared(market: Market, plan: [Rigging]) {
+  proved require faults(Scene(market, plan)).is_empty()
+
+  _ = @store.change(saved => saved.cleared.add(market.name))
+}

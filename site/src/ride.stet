@@ -1,11 +1,9 @@
 // The train's run through the market.
 import ./game
+import ./outcome { Outcome, outcome_of }
 import ./progress
 import ./sound
 import ./timetable { Timetable }
-
-// After `scraped`, the train got by, but something else was wrong.
-pub type Outcome = cleared | scraped | stopped(awning: Size)
 
 // This is none while there's no train in the market.
 pub var nose: F64? = none
@@ -32,15 +30,20 @@ fn send() {
 
 // Takes the train to the end of its run at once.
 fn finish() {
-  if @schedule.blocker is some(awning) {
-    (@nose, @outcome) = (@schedule.arrival, :stopped(awning))
-    sound.horn()
-  } else if game.faults.is_empty() {
-    (@nose, @outcome) = (none, :cleared)
-    progress.note_cleared(game.market)
-    sound.fanfare()
-  } else {
-    (@nose, @outcome) = (none, :scraped)
+  // The plan is inspected afresh, since a proof can't follow a live value back to its formula.
+  (market, plan) = (game.market, game.plan)
+  ending = outcome_of(market, plan, @schedule.blocker)
+  (@nose, @outcome) = (none, ending)
+  match ending {
+    :stopped(_) => {
+      @nose = @schedule.arrival
+      sound.horn()
+    }
+    :cleared => {
+      progress.note_cleared(market, plan)
+      sound.fanfare()
+    }
+    :scraped => {}
   }
 }
 

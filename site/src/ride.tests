@@ -1,5 +1,5 @@
 import test_tabs { BrowserTab, css, open_tab, wait }
-import ./helpers { press_all, solve_by_hints }
+import ./helpers { listed_faults, press_all, solve_by_hints }
 import ./rules/markets { markets }
 
 with test_tabs
@@ -55,6 +55,24 @@ test "a train that gets by doesn't clear a market that has other faults" {
   tab = quiet_tab()
   press_all(tab, "n n up t t")
   expect verdict(tab) == ["The train got by, with 8 problems still to put right."]
+  expect tab.count(css(".station.cleared")) == 0
+}
+
+test "a single fault keeps a market from being cleared, though the train gets by" {
+  (market, awning, keys, fault) = each(
+    ("First Train", "red fan", "left", "lychees"),
+    ("Turn About", "blue sail", "left", "The blue sail hits lamppost A."),
+    ("Elbow Room", "red skirt", "h up", "The red skirt and the blue sail fold into each other."),
+    ("Rush Hour", "blue kite", "up", "The fixed part of the blue kite doesn't cover its post."),
+  )
+  tab = quiet_tab()
+  tab.click(market)
+  solve_by_hints(tab)
+  tab.click("Select the {awning}")
+  press_all(tab, "{keys} t t")
+  expect listed_faults(tab) == [fault]
+  expect verdict(tab) == ["The train got by, with 1 problem still to put right."]
+  tab.reload()
   expect tab.count(css(".station.cleared")) == 0
 }
 
