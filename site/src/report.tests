@@ -1,0 +1,102 @@
+import json { Json }
+import random
+import test_tabs { BrowserTab, css, open_tab }
+import ./geometry/grid { Point }
+import ./helpers { solve_by_hints }
+import ./rules/inspection { faults }
+import ./rules/market { Market }
+import ./rules/markets { markets }
+import ./rules/rigging { Hinge, Rigging }
+import ./rules/scene { Scene }
+
+with test_tabs
+
+// The lines under a heading, which is found by the name that the player sees.
+fn lines_under(tab: BrowserTab, title: Str) -> List<Text> {
+  tab.texts(css(".findings[aria-label={title}] :is(p, li)"))
+}
+
+test "all sixteen of the baskets that start in the sun at Rush Hour are listed" {
+  tab = open_tab("/")
+  tab.click("Rush Hour")
+
+  // Of the eighteen, only the oranges and the lychees are under an awning, the blue kite.
+  expect tab.texts(css(".topic-shade li")) == [
+    "mangosteens", "longans", "melons", "bananas", "coconuts", "beans", "guavas", "mangoes",
+    "chilies", "limes", "cabbages", "tomatoes", "eggplants", "onions", "pumpkins", "mackerel",
+  ]
+  expect tab.texts(css(".topic-shade .tally")) == ["16"] and tab.count(css(".sun")) == 16
+}
+
+test "an awning that's off its post is listed under Rigging, and the other headings stay clear" {
+  tab = open_tab("/")
+  tab.click("Rush Hour")
+  solve_by_hints(tab)
+  expect lines_under(tab, "Rigging") == ["Every awning is hinged, and on its post."]
+  tab.click("Select the blue kite")
+  tab.press("up")
+  expect lines_under(tab, "Open") == ["Every basket is in the shade."]
+  expect lines_under(tab, "Folded") == ["Nothing collides."]
+  expect lines_under(tab, "Rigging") == ["The fixed part of the blue kite doesn't cover its post."]
+}
+
+data Saved { last_played: Text, plans: Map<Text, List<Rigging>> }
+
+Saved is Json
+
+fn tab_with(market: Market, plan: List<Rigging>) -> BrowserTab {
+  saved = Saved { last_played: market.name, plans: Map.of([market], it => (it.name, copy plan)) }
+  tab = open_tab("/")
+  tab.store(:local, "awnings", json.encode(saved))
+  tab.reload()
+  tab
+}
+
+fn expect_every_fault_once(market: Market, plan: List<Rigging>) {
+  tab = tab_with(market, plan)
+  found = faults(Scene(market, plan)).keys()
+  headings = [
+    ("Open", found.filter(fault => fault is :unshaded(_))),
+    ("Folded", found.filter(fault => fault is :on_track(_) | :on_lamppost(_, _) | :clash(_, _))),
+    ("Rigging", found.filter(fault => fault is :off_post(_) | :unhinged(_))),
+  ]
+
+  for (title, listed) in headings {
+    heading = ".findings[aria-label={title}]"
+    expect tab.texts(css("{heading} li")) == listed.map(fault => names.describe(market, fault))
+    expect tab.texts(css("{heading} .tally"))
+      == [if listed.is_empty() { "" } else { "{listed.size}" }]
+    expect (tab.count(css("{heading}.clear")) == 1) == listed.is_empty()
+  }
+
+  expect tab.count(css(".findings li")) == found.size and tab.count(css(".mark")) == found.size
+}
+
+// Opening a page is slow, so this takes three plans for each market, and not the usual hundreds.
+test "the page lists and marks just the faults that a plan has" {
+  set_time_limit(120s)
+  seed = each(0..24)
+  market = markets[seed % markets.size]
+  var rng = random.new(seed)
+  plan = market.solution().map(rigging => {
+    rigging.moved(Point(rng.below(9) - 4, rng.below(9) - 4))
+      .turned(rng.below(4))
+      .with_hinge_moved(Point(rng.below(17) - 8, rng.below(17) - 8))
+      .with_hinge_tilted(rng.below(24))
+  })
+
+  expect_every_fault_once(market, plan)
+}
+
+test "the longest lists are shown in full" {
+  market = markets[7]
+
+  // Heaped on the track, every pair of awnings clashes. Unhinged in a corner, none is on its post.
+  heap = each(
+    Rigging { center: Point(36, 24), hinge: Hinge(Point(0, 0), 1) },
+    Rigging { center: Point(72, 48) },
+  )
+  plan = List.filled(market.awnings.size, heap)
+  expect faults(Scene(market, plan)).size > 30
+  expect_every_fault_once(market, plan)
+}
