@@ -1,5 +1,6 @@
 // Convex regions, each of which is what some sides have in common.
 import ./grid { Point }
+import ./helly { fits_with, spot_inside }
 import ./side { Side, Spot, depth, exclude_each_other, mirror, pinch_shut }
 
 pub data Region { sides: List<Side> }
@@ -12,6 +13,10 @@ pub spec fn surrounds(region: Region, spot: Spot) -> Bool {
 // Whether the spot is inside the region or on its edge.
 pub spec fn reaches(region: Region, spot: Spot) -> Bool {
   every side in region.sides { depth(side, spot) >= 0 }
+}
+
+pub spec fn has_area(region: Region) -> Bool {
+  any spot: Spot { surrounds(region, spot) }
 }
 
 // The corners have to go clockwise round a convex polygon.
@@ -70,16 +75,17 @@ pub fn Region.mirrored(self, hinge: Side) -> Region {
 // Whether the region has no area. If it hasn't, then by Helly's theorem two or three of its sides
 // already have nothing in common, so this looks for those.
 pub fn Region.is_empty(self) -> Bool {
-  claim if result {
-    every spot: Spot { not surrounds(self, spot) }
-  }
+  claim result == not has_area(self)
 
   for first, p in @sides {
+    invariant every i in 0..first { fits_with(@sides[i], @sides[i + 1..]) }
+
     later = @sides[first + 1..]
     for q in later {
       if exclude_each_other(p, q) or later.any(r => pinch_shut(p, q, r)) { return true }
     }
   }
 
+  prove surrounds(self, spot_inside(@sides, 0))
   false
 }

@@ -61,8 +61,31 @@ pub fn Side.mirrored(self, hinge: Side) -> Side {
   }
 }
 
+// This is positive if `q` faces clockwise of `p`, and zero if their edges are parallel.
+pub spec fn turn(p: Side, q: Side) -> Int { p.a * q.b - p.b * q.a }
+
+// This is positive if the two face roughly the same way.
+pub spec fn alignment(p: Side, q: Side) -> Int { p.a * q.a + p.b * q.b }
+
+// Between parallel sides that face opposite ways, this is positive if there's a gap.
+pub spec fn gap(p: Side, q: Side) -> Int { alignment(p, p) * q.c - alignment(p, q) * p.c }
+
+// Between three sides that face all round, this is positive if there's a triangle.
+pub spec fn room(p: Side, q: Side, r: Side) -> Int {
+  turn(q, r) * p.c + turn(r, p) * q.c + turn(p, q) * r.c
+}
+
+pub spec fn are_back_to_back(p: Side, q: Side) -> Bool {
+  turn(p, q) == 0 and alignment(p, q) < 0 and gap(p, q) <= 0
+}
+
+pub spec fn are_pinched(p: Side, q: Side, r: Side) -> Bool {
+  turn(q, r) > 0 and turn(r, p) > 0 and turn(p, q) > 0 and room(p, q, r) <= 0
+}
+
 // Whether two sides face away from each other with no room between them.
 pub fn exclude_each_other(p: Side, q: Side) -> Bool {
+  claim result == are_back_to_back(p, q)
   claim if result {
     every spot: Spot { depth(p, spot) <= 0 or depth(q, spot) <= 0 }
   }
@@ -80,6 +103,7 @@ pub fn exclude_each_other(p: Side, q: Side) -> Bool {
 // Whether three sides that face all round leave no triangle between them. With these weights, their
 // depths add up to the same number everywhere, so they can't all be positive unless that is.
 pub fn pinch_shut(p: Side, q: Side, r: Side) -> Bool {
+  claim result == are_pinched(p, q, r)
   claim if result {
     every spot: Spot {
       depth(p, spot) <= 0 or depth(q, spot) <= 0 or depth(r, spot) <= 0
