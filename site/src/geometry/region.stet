@@ -1,7 +1,7 @@
 // Convex regions, each of which is what some sides have in common.
 import ./grid { Point }
 import ./helly { fits_with, spot_inside }
-import ./side { Side, Spot, depth, exclude_each_other, mirror, pinch_shut }
+import ./side { Side, Spot, depth, exclude_each_other, mirror, pinch_shut, spot_at }
 
 pub data Region { sides: List<Side> }
 
@@ -19,8 +19,18 @@ pub spec fn has_area(region: Region) -> Bool {
   any spot: Spot { surrounds(region, spot) }
 }
 
+pub spec fn is_right_of_edge(from: Point, to: Point, spot: Spot) -> Bool {
+  (to.x - from.x) * (spot.y - from.y * spot.w) > (to.y - from.y) * (spot.x - from.x * spot.w)
+}
+
 // The corners have to go clockwise round a convex polygon.
 pub fn polygon(corners: [Point]) -> Region {
+  claim every spot: Spot {
+    surrounds(result, spot) == every i in 0..corners.size {
+      is_right_of_edge(corners[i], corners[(i + 1) % corners.size], spot)
+    }
+  }
+
   sides = List.filled_by(corners.size, i => {
     Side.right_of(corners[i], corners[(i + 1) % corners.size].minus(corners[i]))
   })
@@ -28,8 +38,21 @@ pub fn polygon(corners: [Point]) -> Region {
   Region { sides }
 }
 
+// An upright square, with its corners cut off where the distances across and down add up to seven
+// tenths of its width.
+pub spec fn is_in_octagon(center: Point, width: Int, spot: Spot) -> Bool {
+  (across, down) = ((spot.x - center.x * spot.w).abs(), (spot.y - center.y * spot.w).abs())
+  2 * max(across, down) < width * spot.w and 10 * (across + down) < 7 * width * spot.w
+}
+
 // Round things are all but regular octagons, so that they can be judged exactly too.
 pub fn octagon(center: Point, width: Int) -> Region {
+  claim every spot: Spot {
+    surrounds(result, spot) == is_in_octagon(center, width, spot)
+  }
+
+  claim if width > 0 { surrounds(result, spot_at(center)) }
+
   var sides = List<Side>()
   for quarter in 0..4 {
     sides.push(facing_center(center, Point(2, 0).turned(quarter), width))

@@ -13,8 +13,17 @@ pub spec fn depth(side: Side, spot: Spot) -> Int {
   side.a * spot.x + side.b * spot.y + side.c * spot.w
 }
 
-// What's on the right of someone who walks from `start` in the direction of `step`.
+pub spec fn spot_at(point: Point) -> Spot { Spot { x: point.x, y: point.y, w: 1 } }
+
+// How far a spot is to the right of someone who walks from `start` in the direction of `step`,
+// times the length of that step and the spot's `w`. It's zero on the line that they walk along.
+pub spec fn rightward(start: Point, step: Point, spot: Spot) -> Int {
+  step.x * (spot.y - start.y * spot.w) - step.y * (spot.x - start.x * spot.w)
+}
+
 pub fn Side.right_of(start: Point, step: Point) -> Side {
+  claim every spot: Spot { depth(result, spot) == rightward(start, step, spot) }
+
   Side { a: -step.y, b: step.x, c: step.y * start.x - step.x * start.y }
 }
 

@@ -1,7 +1,8 @@
 // The patterns that awnings are cut to.
 import ../geometry/grid { Point }
-import ../geometry/region { polygon }
-import ../geometry/shape { Shape }
+import ../geometry/region { Region, is_right_of_edge, polygon, surrounds }
+import ../geometry/shape { Shape, contains }
+import ../geometry/side { Spot }
 
 pub type Cloth = skirt | kite | sail | fan | boot | arrow | hammer | swallow | zigzag
 
@@ -21,12 +22,75 @@ fn Cloth.panels(self) -> List<List<(Int, Int)>> {
   }
 }
 
-pub fn Cloth.spread(self, center: Point, quarter_turns: Int) -> Shape {
-  parts = @panels().map(corners => {
-    polygon(corners.map(((x, y)) => Point(x, y).turned(quarter_turns).plus(center)))
-  })
+// Whether the spot is under one of the cloth's panels, when it hangs at `center` and has been
+// turned clockwise. This moves the spot onto the pattern, where `spread` moves the pattern.
+pub spec fn is_under(cloth: Cloth, center: Point, quarter_turns: Int, spot: Spot) -> Bool {
+  any panel in cloth.panels() { is_in_panel(panel, on_pattern(center, quarter_turns, spot)) }
+}
 
-  Shape { parts }
+spec fn on_pattern(center: Point, quarter_turns: Int, spot: Spot) -> Spot {
+  (x, y, w) = (spot.x - center.x * spot.w, spot.y - center.y * spot.w, spot.w)
+  match quarter_turns.floor_mod(4) {
+    0 => Spot { x, y, w }
+    1 => Spot { x: y, y: -x, w }
+    2 => Spot { x: -x, y: -y, w }
+    else => Spot { x: -y, y: x, w }
+  }
+}
+
+spec fn is_in_panel(corners: [(Int, Int)], spot: Spot) -> Bool {
+  every i in 0..corners.size {
+    is_within_edge(corners[i], corners[(i + 1) % corners.size], spot)
+  }
+}
+
+spec fn is_within_edge(from: (Int, Int), to: (Int, Int), spot: Spot) -> Bool {
+  is_right_of_edge(Point { x: from.0, y: from.1 }, Point { x: to.0, y: to.1 }, spot)
+}
+
+pub fn Cloth.spread(self, center: Point, quarter_turns: Int) -> Shape {
+  claim every spot: Spot {
+    contains(result, spot) == is_under(self, center, quarter_turns, spot)
+  }
+
+  Shape { parts: @panels().map(corners => spread_panel(corners, center, quarter_turns)) }
+}
+
+fn spread_panel(corners: [(Int, Int)], center: Point, quarter_turns: Int) -> Region {
+  claim every spot: Spot {
+    surrounds(result, spot) == is_in_panel(corners, on_pattern(center, quarter_turns, spot))
+  }
+
+  placed = corners.map(corner => placed_corner(corner, center, quarter_turns))
+  prove every spot: Spot {
+    every i in 0..corners.size {
+      next = (i + 1) % corners.size
+      is_right_of_edge(placed[i], placed[next], spot)
+        == is_within_edge(corners[i], corners[next], on_pattern(center, quarter_turns, spot))
+    }
+  } by {
+    edge_moves_with_cloth(corners[i], corners[(i + 1) % corners.size], center, quarter_turns, spot)
+  }
+
+  polygon(placed)
+}
+
+fn placed_corner(corner: (Int, Int), center: Point, quarter_turns: Int) -> Point {
+  Point(corner.0, corner.1).turned(quarter_turns).plus(center)
+}
+
+proof fn edge_moves_with_cloth(
+  from: (Int, Int),
+  to: (Int, Int),
+  center: Point,
+  turns: Int,
+  spot: Spot,
+) {
+  require placed_corner(from, center, turns) returns _, placed_corner(to, center, turns) returns _
+  claim is_right_of_edge(placed_corner(from, center, turns), placed_corner(to, center, turns), spot)
+      == is_within_edge(from, to, on_pattern(center, turns, spot)) by {
+    cases turns.floor_mod(4)
+  }
 }
 
 test "every panel is convex and clockwise, however it's turned" {

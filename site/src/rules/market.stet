@@ -1,9 +1,9 @@
 // What a puzzle gives the player: a track, and the baskets, lampposts and posts around it.
 import ../geometry/grid { Point }
 import ../geometry/heading { Heading }
-import ../geometry/region { Region }
-import ../geometry/shape { Shape }
-import ../geometry/side { Side }
+import ../geometry/region { Region, surrounds }
+import ../geometry/shape { Shape, contains }
+import ../geometry/side { Side, Spot, depth, rightward }
 import ./canopy { Canopy }
 import ./cloth { Cloth }
 import ./rigging { Rigging }
@@ -32,14 +32,61 @@ pub fn Awning.rigged(self, rigging: Rigging) -> Canopy {
 // The track has no ends, so a flap can't avoid it by leaving the picture.
 pub data Track { through: Point, heading: Heading = 0 }
 
+// Whether the spot is less than so many hundredths of a step from the track's middle line.
+pub spec fn is_near_track(track: Track, hundredths: Int, spot: Spot) -> Bool {
+  step = heading.step(track.heading)
+  offset = 100 * rightward(track.through, step, spot)
+  offset * offset < hundredths * hundredths * (step.x * step.x + step.y * step.y) * spot.w * spot.w
+}
+
 // The strip that the train needs to itself.
 pub fn Track.ground(self) -> Shape {
+  // It reaches 5 steps each way from the middle line, or less by at most a twentieth of a step.
+  claim every spot: Spot {
+    if contains(result, spot) { is_near_track(self, 500, spot) }
+  }
+
+  claim every spot: Spot {
+    if is_near_track(self, 495, spot) { contains(result, spot) }
+  }
+
   // A side's depth is a distance times the length of its step. With a long step, rounding the
   // margin hardly narrows a slanting track.
   step = heading.step(@heading)
   middle = Side.right_of(@through, Point(20 * step.x, 20 * step.y))
   margin = ((middle.a * middle.a + middle.b * middle.b) * track_width * track_width).isqrt() / 2
-  Shape.of(Region { sides: [widened(middle, margin), widened(middle.opposite(), margin)] })
+  strip = Region { sides: [widened(middle, margin), widened(middle.opposite(), margin)] }
+  spec length_squared = step.x * step.x + step.y * step.y
+  prove length_squared > 0
+  prove middle.a * middle.a + middle.b * middle.b == 400 * length_squared
+  prove margin * margin <= 10000 * length_squared < (margin + 1) * (margin + 1)
+  prove every spot: Spot {
+    (if surrounds(strip, spot) { is_near_track(self, 500, spot) })
+      and (if is_near_track(self, 495, spot) { surrounds(strip, spot) })
+  } by {
+    spec offset = rightward(@through, step, spot)
+    prove depth(middle, spot) == 20 * offset
+    prove surrounds(strip, spot) == (-margin * spot.w < 20 * offset < margin * spot.w)
+    margin_is_close(margin, length_squared, offset, spot.w)
+  }
+
+  Shape.of(strip)
+}
+
+// Rounding the margin down loses less than a hundredth of it.
+proof fn margin_is_close(margin: Int, length_squared: Int, offset: Int, w: Int) {
+  require margin >= 0, length_squared > 0, w > 0
+  require margin * margin <= 10000 * length_squared < (margin + 1) * (margin + 1)
+
+  spec is_within = -margin * w < 20 * offset < margin * w
+  claim if is_within { offset * offset < 25 * length_squared * w * w }
+  claim if 10000 * offset * offset < 495 * 495 * length_squared * w * w { is_within }
+
+  prove is_within == (400 * offset * offset < (margin * w) * (margin * w))
+  prove margin >= 100
+  prove 9801 * length_squared <= margin * margin
+  mul_monotonic(margin * margin, 10000 * length_squared, w * w)
+  mul_monotonic(9801 * length_squared, margin * margin, w * w)
 }
 
 fn widened(side: Side, margin: Int) -> Side { Side { ..side, c: side.c + margin } }
