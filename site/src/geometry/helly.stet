@@ -124,16 +124,25 @@ proof fn room_shows_at(p: Side, q: Side, r: Side, spot: Spot) {
   prove terms.0 + terms.1 + terms.2 == room(p, q, r) * spot.w
 }
 
-// What a spot can be nudged toward: another spot, or a direction if `w` is zero.
-pub spec data Pull { x: Int, y: Int, w: Int } where w >= 0
+// A spot a very little way from `spot`, on the way to `goal`.
+pub spec fn toward(sides: [Side], spot: Spot, goal: Spot) -> Spot {
+  claim every side in sides {
+    if depth(side, spot) > 0 or (depth(side, spot) == 0 and depth(side, goal) > 0) {
+      depth(side, result) > 0
+    }
+  }
 
-pub spec fn slope(side: Side, pull: Pull) -> Int {
-  side.a * pull.x + side.b * pull.y + side.c * pull.w
+  nudged(sides, spot, Pull { x: goal.x, y: goal.y, w: goal.w })
 }
+
+// What a spot can be nudged toward: another spot, or a direction if `w` is zero.
+spec data Pull { x: Int, y: Int, w: Int } where w >= 0
+
+spec fn slope(side: Side, pull: Pull) -> Int { side.a * pull.x + side.b * pull.y + side.c * pull.w }
 
 // Moves the spot so little that it stays inside each of these sides that it's inside. It leaves any
 // edge that it's on the way that it's pulled.
-pub spec fn nudged(sides: [Side], spot: Spot, pull: Pull) -> Spot {
+spec fn nudged(sides: [Side], spot: Spot, pull: Pull) -> Spot {
   opaque
 
   claim every side in sides {

@@ -1,7 +1,9 @@
 // Convex regions, each of which is what some sides have in common.
 import ./grid { Point }
-import ./helly { fits_with, spot_inside }
-import ./side { Side, Spot, depth, exclude_each_other, mirror, pinch_shut, spot_at }
+import ./helly { fits_with, spot_inside, toward }
+import ./side {
+  Side, Spot, depth, exclude_each_other, mirror, mirror_undoes_itself, pinch_shut, spot_at,
+}
 
 pub data Region { sides: List<Side> }
 
@@ -76,6 +78,17 @@ pub fn Region.within(self, side: Side) -> Region {
     reaches(result, spot) == (reaches(self, spot) and depth(side, spot) >= 0)
   }
 
+  // If the side takes in even a spot on the region's edge, it takes in some of its area.
+  claim every spot: Spot {
+    if has_area(self) and reaches(self, spot) and depth(side, spot) > 0 { has_area(result) }
+  } by {
+    prove every inside: Spot {
+      if surrounds(self, inside) { has_area(result) }
+    } by {
+      prove surrounds(result, toward(result.sides, spot, inside))
+    }
+  }
+
   Region { sides: @sides + [side] }
 }
 
@@ -84,12 +97,33 @@ pub fn Region.intersection(self, other: Region) -> Region {
     surrounds(result, spot) == (surrounds(self, spot) and surrounds(other, spot))
   }
 
+  // If the other's edge comes inside this one, so does some of its area.
+  claim every spot: Spot {
+    if has_area(other) and surrounds(self, spot) and reaches(other, spot) { has_area(result) }
+  } by {
+    prove every inside: Spot {
+      if surrounds(other, inside) { has_area(result) }
+    } by {
+      prove surrounds(result, toward(result.sides, spot, inside))
+    }
+  }
+
   Region { sides: @sides + other.sides }
 }
 
 pub fn Region.mirrored(self, hinge: Side) -> Region {
   claim every spot: Spot {
     surrounds(result, spot) == surrounds(self, mirror(spot, hinge))
+  }
+
+  claim every spot: Spot {
+    if surrounds(self, spot) { has_area(result) }
+  } by {
+    prove every side in @sides { depth(side, mirror(mirror(spot, hinge), hinge)) > 0 } by {
+      mirror_undoes_itself(side, spot, hinge)
+    }
+
+    prove surrounds(result, mirror(spot, hinge))
   }
 
   Region { sides: @sides.map(side => side.mirrored(hinge)) }

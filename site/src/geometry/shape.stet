@@ -1,9 +1,11 @@
 // Shapes that needn't be convex, each of which is the union of some regions.
-import ./region { Region, reaches, surrounds }
+import ./region { Region, has_area, reaches, surrounds }
 import ./side { Side, Spot, depth, mirror }
 
 // The parts may overlap one another.
-pub data Shape { parts: List<Region> = [] }
+pub type Shape { pub readonly parts: List<Region> = [] }
+  // No part is a mere line or a point, which could cover a post or count as a flap.
+  claim every part in @parts { has_area(part) }
 
 // Whether the spot is inside one of the shape's parts, and not just on an edge.
 pub spec fn contains(shape: Shape, spot: Spot) -> Bool {
@@ -15,10 +17,28 @@ pub spec fn covers(shape: Shape, spot: Spot) -> Bool {
   any part in shape.parts { reaches(part, spot) }
 }
 
-pub fn Shape.of(region: Region) -> Shape { Shape { parts: [region] } }
+pub spec fn has_ground(shape: Shape) -> Bool {
+  any spot: Spot { contains(shape, spot) }
+}
 
-// Cutting and intersecting drop the parts that have no area, so this tells whether anything's left.
-pub fn Shape.is_empty(self) -> Bool { @parts.is_empty() }
+pub fn Shape.new(take parts: List<Region> = []) -> Shape {
+  proved require every part in parts { has_area(part) }
+
+  Shape { parts }
+}
+
+pub fn Shape.of(region: Region) -> Shape {
+  proved require has_area(region)
+
+  Shape { parts: [region] }
+}
+
+pub fn Shape.is_empty(self) -> Bool {
+  claim result == not has_ground(self)
+
+  prove if @parts.size > 0 { has_area(@parts[0]) }
+  @parts.is_empty()
+}
 
 pub fn Shape.union(self, other: Shape) -> Shape {
   claim every spot: Spot {
@@ -36,6 +56,10 @@ pub fn Shape.within(self, side: Side) -> Shape {
 
   claim every spot: Spot {
     if covers(result, spot) { covers(self, spot) and depth(side, spot) >= 0 }
+  }
+
+  claim every spot: Spot {
+    if covers(self, spot) and depth(side, spot) > 0 { covers(result, spot) }
   }
 
   var parts = List<Region>()
@@ -76,11 +100,7 @@ pub fn Shape.intersection(self, other: Shape) -> Shape {
 // to edge let nothing through.
 pub fn Shape.without(self, cover: Shape) -> Shape {
   claim every spot: Spot {
-    if contains(self, spot) and not covers(cover, spot) { contains(result, spot) }
-  }
-
-  claim every spot: Spot {
-    if contains(result, spot) { contains(self, spot) and not contains(cover, spot) }
+    contains(result, spot) == (contains(self, spot) and not covers(cover, spot))
   }
 
   var left = self
@@ -90,12 +110,9 @@ pub fn Shape.without(self, cover: Shape) -> Shape {
 }
 
 fn Shape.without_region(self, cover: Region) -> Shape {
+  proved require has_area(cover)
   claim every spot: Spot {
-    if contains(self, spot) and not reaches(cover, spot) { contains(result, spot) }
-  }
-
-  claim every spot: Spot {
-    if contains(result, spot) { contains(self, spot) and not surrounds(cover, spot) }
+    contains(result, spot) == (contains(self, spot) and not reaches(cover, spot))
   }
 
   var parts = List<Region>()
@@ -105,12 +122,9 @@ fn Shape.without_region(self, cover: Region) -> Shape {
 
 // What's outside a convex cover is beyond at least one of its sides.
 fn outside(region: Region, cover: Region) -> Shape {
+  proved require has_area(region) and has_area(cover)
   claim every spot: Spot {
-    if surrounds(region, spot) and not reaches(cover, spot) { contains(result, spot) }
-  }
-
-  claim every spot: Spot {
-    if contains(result, spot) { surrounds(region, spot) and not surrounds(cover, spot) }
+    contains(result, spot) == (surrounds(region, spot) and not reaches(cover, spot))
   }
 
   if region.intersection(cover).is_empty() { return Shape.of(region) }

@@ -58,6 +58,16 @@ pub proof fn mirror_is_a_reflection(spot: Spot, hinge: Side) {
     == (image.y * spot.w - spot.y * image.w) * hinge.a
 }
 
+// Two flips bring a spot back, though its three numbers have all been multiplied.
+pub proof fn mirror_undoes_itself(side: Side, spot: Spot, hinge: Side) {
+  spec back = mirror(mirror(spot, hinge), hinge)
+  claim (depth(side, back) > 0) == (depth(side, spot) > 0)
+
+  spec scale = hinge.a * hinge.a + hinge.b * hinge.b
+  prove scale > 0
+  prove depth(side, back) == scale * scale * depth(side, spot)
+}
+
 pub fn Side.mirrored(self, hinge: Side) -> Side {
   claim every spot: Spot { depth(result, spot) == depth(self, mirror(spot, hinge)) }
 

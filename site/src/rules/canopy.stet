@@ -32,8 +32,7 @@ pub type Canopy {
 pub fn Canopy.new(take open: Shape, hinge: Side?) -> Canopy {
   claim result.open == open and result.hinge == hinge
 
-  side = hinge
-    else return Canopy { fixed: open, open, hinge, flap: Shape {}, folded_flap: Shape {} }
+  side = hinge else return Canopy { fixed: open, open, hinge, flap: Shape(), folded_flap: Shape() }
   flap = open.within(side.opposite())
   Canopy { fixed: open.within(side), open, hinge, folded_flap: flap.mirrored(side), flap }
 }

@@ -1,7 +1,7 @@
 // The patterns that awnings are cut to.
 import ../geometry/grid { Point }
-import ../geometry/region { Region, is_right_of_edge, polygon, surrounds }
-import ../geometry/shape { Shape, contains }
+import ../geometry/region { Region, has_area, is_right_of_edge, polygon, surrounds }
+import ../geometry/shape { Shape, contains, has_ground }
 import ../geometry/side { Spot }
 
 pub type Cloth = skirt | kite | sail | fan | boot | arrow | hammer | swallow | zigzag
@@ -9,6 +9,8 @@ pub type Cloth = skirt | kite | sail | fan | boot | arrow | hammer | swallow | z
 // A pattern is sewn from convex panels. Their corners go clockwise, and are measured from the point
 // that the awning turns about.
 fn Cloth.panels(self) -> List<List<(Int, Int)>> {
+  claim result.size > 0 and every panel in result { has_middle(panel) } by { cases self }
+
   match self {
     :skirt => [[(-5, -7), (5, -7), (9, 7), (-9, 7)]]
     :kite => [[(0, -9), (8, -3), (0, 11), (-8, -3)]]
@@ -48,17 +50,39 @@ spec fn is_within_edge(from: (Int, Int), to: (Int, Int), spot: Spot) -> Bool {
   is_right_of_edge(Point { x: from.0, y: from.1 }, Point { x: to.0, y: to.1 }, spot)
 }
 
+// Whether a panel has the middle of its first three corners inside it, and so has some area.
+spec fn has_middle(corners: [(Int, Int)]) -> Bool {
+  corners.size >= 3 and is_in_panel(corners, middle_of(corners))
+}
+
+spec fn middle_of(corners: [(Int, Int)]) -> Spot {
+  require corners.size >= 3
+
+  (a, b, c) = (corners[0], corners[1], corners[2])
+  Spot { x: a.0 + b.0 + c.0, y: a.1 + b.1 + c.1, w: 3 }
+}
+
 pub fn Cloth.spread(self, center: Point, quarter_turns: Int) -> Shape {
   claim every spot: Spot {
     contains(result, spot) == is_under(self, center, quarter_turns, spot)
   }
 
-  Shape { parts: @panels().map(corners => spread_panel(corners, center, quarter_turns)) }
+  claim has_ground(result)
+
+  Shape(@panels().map(corners => spread_panel(corners, center, quarter_turns)))
 }
 
 fn spread_panel(corners: [(Int, Int)], center: Point, quarter_turns: Int) -> Region {
   claim every spot: Spot {
     surrounds(result, spot) == is_in_panel(corners, on_pattern(center, quarter_turns, spot))
+  }
+
+  claim if has_middle(corners) { has_area(result) } by {
+    spec middle = middle_of(corners)
+    spec turned = on_pattern(Point { x: 0, y: 0 }, 4 - quarter_turns.floor_mod(4), middle)
+    spec spot = Spot { x: turned.x + 3 * center.x, y: turned.y + 3 * center.y, w: 3 }
+    prove on_pattern(center, quarter_turns, spot) == middle
+    prove surrounds(result, spot)
   }
 
   placed = corners.map(corner => placed_corner(corner, center, quarter_turns))

@@ -79,7 +79,7 @@ pub fn evidence(scene: Scene, fault: Fault) -> Shape {
   canopies = scene.canopies
   match fault {
     :off_post(i) => scene.posts[i].without(canopies[i].fixed)
-    :unhinged(i) => if canopies[i].is_hinged() { Shape {} } else { canopies[i].open }
+    :unhinged(i) => if canopies[i].is_hinged() { Shape() } else { canopies[i].open }
     :unshaded(i) => scene.baskets[i].without(scene.shade)
     :on_track(i) => canopies[i].folded().intersection(scene.track)
     :on_lamppost(i, j) => canopies[i].folded().intersection(scene.lampposts[j])

@@ -3,7 +3,7 @@ import ../geometry/grid { Point }
 import ../geometry/heading { Heading }
 import ../geometry/region { Region, surrounds }
 import ../geometry/shape { Shape, contains }
-import ../geometry/side { Side, Spot, depth, rightward }
+import ../geometry/side { Side, Spot, depth, rightward, spot_at }
 import ./canopy { Canopy }
 import ./cloth { Cloth }
 import ./rigging { Rigging }
@@ -70,6 +70,7 @@ pub fn Track.ground(self) -> Shape {
     margin_is_close(margin, length_squared, offset, spot.w)
   }
 
+  prove surrounds(strip, spot_at(@through))
   Shape.of(strip)
 }
 

@@ -30,7 +30,7 @@ pub fn Scene.new(market: Market, plan: [Rigging]) -> Scene {
     baskets: market.baskets.map(center => Shape.of(octagon(center, basket_width))),
     lampposts: market.lampposts.map(center => Shape.of(octagon(center, lamppost_width))),
     posts: market.awnings.map(awning => Shape.of(octagon(awning.post, post_width))),
-    shade: Shape { parts: canopies.flat_map(canopy => canopy.open.parts) },
+    shade: Shape(canopies.flat_map(canopy => canopy.open.parts)),
     canopies,
   }
 }
