@@ -1,7 +1,7 @@
 // Checks both arrangements of a market's awnings, and lists what's wrong.
 import ../geometry/shape { Shape, contains, covers }
 import ../geometry/side { Spot }
-import ./canopy { Canopy }
+import ./canopy { Canopy, has_hinge_across }
 import ./scene { Scene }
 
 // Each number is a place in one of the scene's lists. In a clash, `first` is the lower.
@@ -30,7 +30,7 @@ pub spec fn shows_at(scene: Scene, fault: Fault, spot: Spot) -> Bool {
   canopies = scene.canopies
   match fault {
     :off_post(i) => contains(scene.posts[i], spot) and not covers(canopies[i].fixed, spot)
-    :unhinged(i) => contains(canopies[i].open, spot) and not canopies[i].is_hinged()
+    :unhinged(i) => contains(canopies[i].open, spot) and not has_hinge_across(canopies[i])
     :unshaded(i) => contains(scene.baskets[i], spot)
       and every canopy in canopies { not covers(canopy.open, spot) }
     :on_track(i) => folds_over(canopies[i], spot) and contains(scene.track, spot)
@@ -53,6 +53,11 @@ pub fn faults(scene: Scene) -> Set<Fault> {
     }
   }
 
+  // No fault is false: each shows on some spot.
+  claim every fault in result {
+    any spot: Spot { shows_at(scene, fault, spot) }
+  }
+
   claim every fault in result { is_about(scene, fault) }
 
   var found = Set<Fault>()
@@ -73,7 +78,7 @@ pub fn faults(scene: Scene) -> Set<Fault> {
 // The ground on which the fault shows, which is empty if the scene doesn't have that fault.
 pub fn evidence(scene: Scene, fault: Fault) -> Shape {
   claim every spot: Spot {
-    if shows_at(scene, fault, spot) { contains(result, spot) }
+    if is_about(scene, fault) { contains(result, spot) == shows_at(scene, fault, spot) }
   }
 
   canopies = scene.canopies

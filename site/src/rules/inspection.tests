@@ -42,6 +42,13 @@ test "an awning needs a hinge that crosses it, even far from the track" {
   expect faults_of([skirt(20, 16)]) == [:unhinged(0), :on_track(0)]
 }
 
+test "a hinge that leaves all the cloth in the flap doesn't cross the awning" {
+  // The cloth starts at y = 3, and the post is beyond the hinge.
+  expect faults_of([skirt(20, 10, hinge_y: 4, post: Point(20, 1))]) == [:off_post(0)]
+  expect faults_of([skirt(20, 10, hinge_y: each(2, 3), post: Point(20, 1))])
+    == [:off_post(0), :unhinged(0)]
+}
+
 test "the whole post has to be under the fixed part" {
   expect faults_of([skirt(20, 16, hinge_y: 18, post: Point(20, 17))]) == []
   expect faults_of([skirt(20, 16, hinge_y: 18, post: Point(20, 9))]) == [:off_post(0)]

@@ -54,6 +54,16 @@ fn Model.is_folded_at(self, awning: Size, place: Vector) -> Bool {
   @is_fixed_at(awning, place) or @has_flap_at(awning, place)
 }
 
+// The model looks for a corner of the cloth on each side of the hinge, and never cuts it.
+fn Model.is_hinged(self, awning: Size) -> Bool {
+  rigging = @plan[awning]
+  hinge = rigging.hinge else return false
+  pivot = Vector.of(rigging.center.plus(hinge.pivot))
+  distances = outline.corners(@market.awnings[awning].cloth.spread(rigging.center, rigging.turns))
+    .map(corner => corner.minus(pivot).dot(across(hinge.heading)))
+  distances.any(it => it > 0.001) and distances.any(it => it < -0.001)
+}
+
 fn is_within(center: Point, width: F64, place: Vector) -> Bool {
   (x, y) = ((place.x - F64(center.x)).abs(), (place.y - F64(center.y)).abs())
   max(x, y) < width / 2.0 and x + y < 0.7 * width
@@ -75,6 +85,7 @@ fn Model.faults_at(self, place: Vector, half_track: F64) -> List<Fault> {
 
   for i, awning in @market.awnings {
     if is_within(awning.post, 2.0, place) and not @is_fixed_at(i, place) { seen.push(:off_post(i)) }
+    if @is_open_at(i, place) and not @is_hinged(i) { seen.push(:unhinged(i)) }
     if not @is_folded_at(i, place) { continue }
     if @is_track_at(place, half_track) { seen.push(:on_track(i)) }
     for j, lamppost in @market.lampposts {
@@ -107,7 +118,6 @@ test "every fault that's listed really shows where it's marked" (
   model = disturbed(markets[number], slips)
   scene = Scene(model.market, model.plan)
   for fault in faults(scene) {
-    if fault is :unhinged(_) { continue }
     for part in evidence(scene, fault).parts {
       (middle, _) = outline.extent(Shape.of(part)) else panic("a mark has no area")
       expect model.faults_at(middle, 5.0).has(fault)
