@@ -14,6 +14,8 @@ const first_quarter: List<Point> = [
 ]
 
 pub fn step(heading: Heading) -> Point {
+  claim result.y > 0 or (result.y == 0 and result.x > 0)
+
   first_quarter[heading % quarter_turn].turned(heading / quarter_turn)
 }
 

@@ -5,8 +5,8 @@ import ../geometry/region { Region, surrounds }
 import ../geometry/shape { Shape, contains }
 import ../geometry/side { Side, Spot, depth, rightward, spot_at }
 import ./canopy { Canopy }
-import ./cloth { Cloth }
-import ./rigging { Rigging }
+import ./cloth { Cloth, is_under }
+import ./rigging { Rigging, is_fixed_side }
 
 pub const track_width = 10
 pub const basket_width = 4
@@ -25,7 +25,20 @@ pub data Market {
 // `start` is how the player finds the awning, and `solution` is its part in one plan that works.
 pub data Awning { cloth: Cloth, post: Point, start: Rigging, solution: Rigging }
 
+// Whether the canopy is this awning's cloth, where the rigging hangs it, with the rigging's hinge.
+pub spec fn hangs_as_planned(canopy: Canopy, awning: Awning, rigging: Rigging) -> Bool {
+  (every spot: Spot {
+    contains(canopy.open, spot) == is_under(awning.cloth, rigging.center, rigging.turns, spot)
+  })
+    and match canopy.hinge {
+      some(side) => is_fixed_side(side, rigging, awning.post)
+      none => rigging.hinge is none
+    }
+}
+
 pub fn Awning.rigged(self, rigging: Rigging) -> Canopy {
+  claim hangs_as_planned(result, self, rigging)
+
   Canopy(@cloth.spread(rigging.center, rigging.turns), rigging.fixed_side(@post))
 }
 

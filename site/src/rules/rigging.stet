@@ -1,7 +1,7 @@
 // What the player chooses for one awning: where it hangs, which way it faces, and its hinge.
 import ../geometry/grid { Point }
 import ../geometry/heading { Heading, quarter_turn }
-import ../geometry/side { Side }
+import ../geometry/side { Side, Spot, depth, rightward, spot_at }
 
 pub const market_width = 72
 pub const market_height = 48
@@ -50,9 +50,24 @@ pub fn Rigging.with_hinge_tilted(self, notches: Int) -> Rigging {
 
 pub fn Rigging.pivot(self) -> Point? { @hinge.map(it => @center.plus(it.pivot)) }
 
-// The side of the hinge that stays put, which is the one that the post is on.
+// Whether `side` is the side of the rigging's hinge that stays put.
+pub spec fn is_fixed_side(side: Side, rigging: Rigging, post: Point) -> Bool {
+  hinge = rigging.hinge else return false
+  (pivot, step) = (rigging.center.plus(hinge.pivot), heading.step(hinge.heading))
+
+  // Its edge is the hinge.
+  (every spot: Spot {
+    (depth(side, spot) == 0) == (rightward(pivot, step, spot) == 0)
+  })
+    // The middle of the post is on it.
+    and depth(side, spot_at(post)) >= 0
+    // If that's on the hinge itself, it's the left side, or the lower side of a level hinge.
+    and (depth(side, spot_at(post)) > 0 or side.a < 0 or (side.a == 0 and side.b > 0))
+}
+
 pub fn Rigging.fixed_side(self, post: Point) -> Side? {
   claim (result is none) == (@hinge is none)
+  claim if result is some(side) { is_fixed_side(side, self, post) }
 
   hinge = try @hinge
   side = Side.right_of(@center.plus(hinge.pivot), heading.step(hinge.heading))

@@ -35,6 +35,16 @@ test "a slanted hinge swings the flap to one side" {
     and not is_over(canopy.folded_flap, Point(48, 24))
 }
 
+test "a hinge through the middle of the post fixes its left side, or its lower side if it's level" {
+  heading = each(0..24)
+  canopy = rig(:fan, Rigging { center: middle, hinge: Hinge(Point(0, 0), heading) }, middle)
+  away = if heading == 0 { Point(0, 6) } else { Point(-6, 0) }
+  expect is_over(canopy.fixed, middle.plus(away)) and not is_over(canopy.flap, middle.plus(away))
+
+  // Half of the post is under the flap either way, so the choice can't clear a market.
+  expect not Shape.of(octagon(middle, 2)).without(canopy.fixed).is_empty()
+}
+
 test "a hinge along the hem doesn't cross the awning" {
   on_hem = Rigging { center: middle, hinge: Hinge(Point(0, 7), 0) }
   expect not rig(:skirt, on_hem, middle).is_hinged()

@@ -1,6 +1,5 @@
 // Compares the inspection with a plain model, on the real markets. The model asks about one place
 // at a time, in floats, and moves the place where the code moves the cloth.
-import ../geometry/grid { Point }
 import ../geometry/heading { Heading }
 import ../geometry/outline { Vector }
 import ./inspection { Fault, evidence, faults }
