@@ -1,5 +1,7 @@
 // The headings that faults are listed under, in the order that the page shows them.
+import ./rules/harm { folds_clear, is_soundly_rigged, shades_every_basket }
 import ./rules/inspection { Fault }
+import ./rules/scene { Scene }
 
 // `all_clear` is what a heading says when there's nothing under it.
 pub table Topic | title: Str | all_clear: Str {
@@ -26,4 +28,14 @@ pub fn faults_about(topic: Topic, faults: Set<Fault>) -> List<Fault> {
   }
 
   faults.keys().filter(fault => topic_of(fault) == topic)
+}
+
+// A heading has nothing under it just when its `all_clear` is the truth.
+pub proof fn all_clear_is_true(scene: Scene) {
+  spec found = inspection.faults(scene)
+  claim faults_about(:shade, found).is_empty() == shades_every_basket(scene)
+  claim faults_about(:clearance, found).is_empty() == folds_clear(scene)
+  claim faults_about(:rigging, found).is_empty() == is_soundly_rigged(scene)
+
+  harm.each_harm_has_its_faults(scene)
 }

@@ -151,24 +151,3 @@ spec fn listed_under(fault: Fault) -> Int {
     :off_post(i) | :unhinged(i) | :on_track(i) | :on_lamppost(i, _) | :clash(_, i) => i
   }
 }
-
-// What "all clear" promises, for every spot of ground.
-pub proof fn no_faults_means_no_harm(scene: Scene, spot: Spot) {
-  require faults(scene).is_empty()
-
-  // No part of a basket is in the sun.
-  claim every i, basket in scene.baskets {
-    if contains(basket, spot) {
-      any canopy in scene.canopies { covers(canopy.open, spot) }
-    }
-  } by {
-    prove not shows_at(scene, :unshaded(i), spot)
-  }
-
-  // The train never meets an awning.
-  claim every i, canopy in scene.canopies {
-    not (contains(scene.track, spot) and folds_over(canopy, spot))
-  } by {
-    prove not shows_at(scene, :on_track(i), spot)
-  }
-}
