@@ -76,3 +76,20 @@ test "a saved plan that doesn't fit is passed over" {
   tab.reload()
   expect corners(tab, fan) == fan_at_start
 }
+
+test "a saved plan of the right size is passed over if a number in it is out of range" {
+  rest = `{"center": {"x": 34, "y": 38}}, {"center": {"x": 60, "y": 9}}`
+  (first, is_used) = each(
+    (`{"center": {"x": 72, "y": 48}, "turns": 3}`, true),
+    (`{"center": {"x": 73, "y": 48}}`, false),
+    (`{"center": {"x": 1, "y": 1}, "turns": 4}`, false),
+    (`{"center": {"x": 1, "y": 1}, "hinge": {"pivot": {"x": 11, "y": 0}, "heading": 23}}`, true),
+    (`{"center": {"x": 1, "y": 1}, "hinge": {"pivot": {"x": 12, "y": 0}, "heading": 0}}`, false),
+    (`{"center": {"x": 1, "y": 1}, "hinge": {"pivot": {"x": 0, "y": 0}, "heading": 24}}`, false),
+  )
+  tab = open_tab("/")
+  tab.store(:local, "awnings", `{"plans": {"First Train": [` + "{first}, {rest}" + `]}}`)
+  tab.reload()
+  expect tab.is_disabled("Start over") != is_used
+  expect (corners(tab, fan) == fan_at_start) != is_used
+}

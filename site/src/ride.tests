@@ -88,6 +88,36 @@ test "changing the plan or the market calls the train off" {
   expect tab.count(css(".train, .folded, .station.cleared")) == 0 and verdict(tab) == []
 }
 
+test "a plan that another tab spoils while the train runs clears nothing" {
+  tab = quiet_tab()
+  tab.set_frame_rate(10)
+  solve_by_hints(tab)
+  other = open_tab("/")
+  tab.click("Send the train")
+  wait(2s)
+  expect tab.count(css(".train")) == 1
+  other.press("left")
+  wait(10s)
+  expect listed_faults(tab) == ["lychees"] and verdict(tab) == []
+  expect tab.count(css(".train, .station.cleared")) == 0
+}
+
+test "two tabs that run their trains at once each clear their own market" {
+  tabs = [quiet_tab(), open_tab("/")]
+  tabs[1].click("Lamplighter")
+  for tab in tabs {
+    tab.set_frame_rate(10)
+    solve_by_hints(tab)
+  }
+
+  for tab in tabs { tab.click("Send the train") }
+  wait(10s)
+  for tab in tabs {
+    tab.reload()
+    expect tab.texts(css(".station.cleared")) == ["1", "4"]
+  }
+}
+
 test "the markets can be played to the end, and one that was skipped comes round again" {
   set_time_limit(120s)
   tab = quiet_tab()

@@ -1,5 +1,8 @@
 import ./geometry/grid { Point }
 import ./rules/markets { markets }
+import ./rules/rigging { Hinge, Rigging }
+
+type MarketNumber = Int where 0 <= it < 8
 
 test "in every solved market, each flap is down before the train comes, and open once it's gone" {
   for market in markets {
@@ -22,4 +25,33 @@ test "the train stops short of the first obstacle that it meets" {
   plan[0] = plan[0].moved(Point(50, 3))
   timetable = Timetable(market.track, Scene(market, plan))
   expect timetable.blocker == 1 and timetable.arrival.is_near(31.0 - 36.0 - 0.5, 0.001)
+}
+
+// A Rigging is generated from all that its type allows, which is all that a player can reach.
+test "no plan overflows, and the train stops just when something's listed as in its way" (
+  number: MarketNumber,
+  riggings: [Rigging; 6],
+) {
+  set_time_limit(120s)
+  market = markets[number]
+  scene = Scene(market, riggings[..market.awnings.size])
+  found = inspection.faults(scene)
+  match Timetable(market.track, scene).blocker {
+    some(awning) => expect found.has(:on_track(awning))
+    none => expect not found.any(fault => fault is :on_track(_))
+  }
+}
+
+test "the train on a slanting track stops for any overlap, whichever way the hinge runs" {
+  set_time_limit(120s)
+  market = markets[each(5, 6)]
+  for heading in 0..24 {
+    for y in -3..=3 {
+      var plan = market.solution()
+      plan[1] = Rigging { ..plan[1], hinge: Hinge(Point(0, y), heading) }
+      scene = Scene(market, plan)
+      is_in_the_way = not inspection.evidence(scene, :on_track(1)).is_empty()
+      expect (Timetable(market.track, scene).blocker == 1) == is_in_the_way
+    }
+  }
 }
