@@ -69,6 +69,7 @@ spec fn corner(p: Side, q: Side) -> Spot {
   if turn(p, q) > 0 { Spot { x, y, w: turn(p, q) } } else { Spot { x: -x, y: -y, w: -turn(p, q) } }
 }
 
+// A side that's parallel to `p`, and has a spot that `p` cuts off, has all of the edge of `p`.
 proof fn parallel_side_holds_edge(p: Side, q: Side, cut_off: Spot, on_edge: Spot) {
   require turn(p, q) == 0, not are_back_to_back(p, q)
   require depth(p, cut_off) <= 0, depth(q, cut_off) > 0, depth(p, on_edge) == 0
@@ -83,11 +84,10 @@ proof fn parallel_side_holds_edge(p: Side, q: Side, cut_off: Spot, on_edge: Spot
 proof fn parallel_depths(p: Side, q: Side, spot: Spot) {
   require turn(p, q) == 0
   claim alignment(p, p) * depth(q, spot) - alignment(p, q) * depth(p, spot) == gap(p, q) * spot.w
-
-  prove alignment(p, p) * depth(q, spot) - alignment(p, q) * depth(p, spot)
-    == gap(p, q) * spot.w + turn(p, q) * (p.a * spot.y - p.b * spot.x)
 }
 
+// If `q` cuts off a spot on the edge of `p` that `r` has, then `r` has the corner of `p` and `q`
+// too.
 proof fn corner_is_inside(p: Side, q: Side, r: Side, cut_off: Spot, on_edge: Spot) {
   require turn(p, q) != 0, not are_pinched(p, q, r), not are_pinched(p, r, q)
   require depth(p, cut_off) <= 0, depth(q, cut_off) > 0, depth(r, cut_off) > 0
@@ -95,6 +95,7 @@ proof fn corner_is_inside(p: Side, q: Side, r: Side, cut_off: Spot, on_edge: Spo
   claim depth(r, corner(p, q)) > 0
 
   if turn(p, q) > 0 {
+    // So it's enough to show that there's room. If every turn is positive, they aren't pinched.
     prove depth(r, corner(p, q)) == room(p, q, r)
     if turn(r, p) <= 0 {
       room_shows_at(p, q, r, on_edge)
@@ -102,8 +103,6 @@ proof fn corner_is_inside(p: Side, q: Side, r: Side, cut_off: Spot, on_edge: Spo
       room_shows_at(p, q, r, cut_off)
     }
   } else {
-    prove depth(r, corner(p, q)) == room(p, r, q)
-    prove turn(q, p) > 0
     if turn(p, r) <= 0 {
       room_shows_at(p, r, q, on_edge)
     } else if turn(r, q) <= 0 {

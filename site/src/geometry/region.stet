@@ -122,8 +122,6 @@ pub fn Region.mirrored(self, hinge: Side) -> Region {
     prove every side in @sides { depth(side, mirror(mirror(spot, hinge), hinge)) > 0 } by {
       mirror_undoes_itself(side, spot, hinge)
     }
-
-    prove surrounds(result, mirror(spot, hinge))
   }
 
   Region { sides: @sides.map(side => side.mirrored(hinge)) }

@@ -36,7 +36,6 @@ pub fn Shape.of(region: Region) -> Shape {
 pub fn Shape.is_empty(self) -> Bool {
   claim result == not has_ground(self)
 
-  prove if @parts.size > 0 { has_area(@parts[0]) }
   @parts.is_empty()
 }
 

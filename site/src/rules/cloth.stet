@@ -9,7 +9,7 @@ pub type Cloth = skirt | kite | sail | fan | boot | arrow | hammer | swallow | z
 // A pattern is sewn from convex panels. Their corners go clockwise, and are measured from the point
 // that the awning turns about.
 fn Cloth.panels(self) -> List<List<(Int, Int)>> {
-  claim result.size > 0 and every panel in result { has_middle(panel) } by { cases self }
+  claim result.size > 0 and every panel in result { has_middle(panel) }
 
   match self {
     :skirt => [[(-5, -7), (5, -7), (9, 7), (-9, 7)]]
@@ -82,7 +82,6 @@ fn spread_panel(corners: [(Int, Int)], center: Point, quarter_turns: Int) -> Reg
     spec turned = on_pattern(Point { x: 0, y: 0 }, 4 - quarter_turns.floor_mod(4), middle)
     spec spot = Spot { x: turned.x + 3 * center.x, y: turned.y + 3 * center.y, w: 3 }
     prove on_pattern(center, quarter_turns, spot) == middle
-    prove surrounds(result, spot)
   }
 
   placed = corners.map(corner => placed_corner(corner, center, quarter_turns))
@@ -112,9 +111,7 @@ proof fn edge_moves_with_cloth(
 ) {
   require placed_corner(from, center, turns) returns _, placed_corner(to, center, turns) returns _
   claim is_right_of_edge(placed_corner(from, center, turns), placed_corner(to, center, turns), spot)
-      == is_within_edge(from, to, on_pattern(center, turns, spot)) by {
-    cases turns.floor_mod(4)
-  }
+    == is_within_edge(from, to, on_pattern(center, turns, spot))
 }
 
 test "every panel is convex and clockwise, however it's turned" {

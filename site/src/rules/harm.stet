@@ -47,6 +47,7 @@ pub proof fn no_faults_means_no_harm(scene: Scene) {
   each_harm_has_its_faults(scene)
 }
 
+// Each promise is kept just when none of the faults that would break it is found.
 pub proof fn each_harm_has_its_faults(scene: Scene) {
   spec found = faults(scene)
   claim shades_every_basket(scene) == every fault in found { fault is not :unshaded(_) }
@@ -80,7 +81,7 @@ spec fn breaks_its_promise(scene: Scene, fault: Fault) -> Bool {
 
 proof fn what_shows_is_harm(scene: Scene, fault: Fault, spot: Spot) {
   require shows_at(scene, fault, spot)
-  claim breaks_its_promise(scene, fault) by { cases fault }
+  claim breaks_its_promise(scene, fault)
 }
 
 spec fn shows(scene: Scene, fault: Fault) -> Bool {

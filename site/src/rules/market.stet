@@ -3,7 +3,7 @@ import ../geometry/grid { Point }
 import ../geometry/heading { Heading }
 import ../geometry/region { Region, surrounds }
 import ../geometry/shape { Shape, contains }
-import ../geometry/side { Side, Spot, depth, rightward, spot_at }
+import ../geometry/side { Side, Spot, rightward, spot_at }
 import ./canopy { Canopy }
 import ./cloth { Cloth, is_under }
 import ./rigging { Rigging, is_fixed_side }
@@ -70,15 +70,14 @@ pub fn Track.ground(self) -> Shape {
   margin = ((middle.a * middle.a + middle.b * middle.b) * track_width * track_width).isqrt() / 2
   strip = Region { sides: [widened(middle, margin), widened(middle.opposite(), margin)] }
   spec length_squared = step.x * step.x + step.y * step.y
-  prove length_squared > 0
   prove middle.a * middle.a + middle.b * middle.b == 400 * length_squared
-  prove margin * margin <= 10000 * length_squared < (margin + 1) * (margin + 1)
   prove every spot: Spot {
     (if surrounds(strip, spot) { is_near_track(self, 500, spot) })
       and (if is_near_track(self, 495, spot) { surrounds(strip, spot) })
   } by {
     spec offset = rightward(@through, step, spot)
-    prove depth(middle, spot) == 20 * offset
+
+    // This is the strip, in terms of the distance from its middle line.
     prove surrounds(strip, spot) == (-margin * spot.w < 20 * offset < margin * spot.w)
     margin_is_close(margin, length_squared, offset, spot.w)
   }
@@ -98,9 +97,7 @@ proof fn margin_is_close(margin: Int, length_squared: Int, offset: Int, w: Int) 
 
   prove is_within == (400 * offset * offset < (margin * w) * (margin * w))
   prove margin >= 100
-  prove 9801 * length_squared <= margin * margin
   mul_monotonic(margin * margin, 10000 * length_squared, w * w)
-  mul_monotonic(9801 * length_squared, margin * margin, w * w)
 }
 
 fn widened(side: Side, margin: Int) -> Side { Side { ..side, c: side.c + margin } }
