@@ -29,6 +29,7 @@ The toolbar and the keys can do everything that the pointer can, and "How to pla
 Where the brief was silent, the page decides as follows.
 
 - The flap is all the cloth on the far side of the hinge from the post, even if that's two pieces.
+- If a hinge runs through the very middle of its post, the side to the left on the screen is fixed, or the lower side if the hinge is level. Half the post is then under the flap, so the awning is listed as off its post.
 - A flap may land on neither another flap nor another awning's fixed part. Two fixed parts may overlap, and an open flap may overlap anything, even a lamppost.
 - Touching isn't colliding, and two awnings can share the shading of one basket.
 - Baskets, posts and lampposts are the octagons that you see. The track is the whole gravel bed. Shoppers are only scenery.
@@ -36,18 +37,30 @@ Where the brief was silent, the page decides as follows.
 
 ## What's proved
 
-These hold for any shapes, at every point with rational coordinates. They cover calls that return, so they don't rule out a panic from an overflow.
+These hold for any market and any plan, at every point with rational coordinates. They cover calls that return, so they don't rule out a panic from an overflow. "Inside" a shape leaves out its edges, and the seams between an awning's panels. A point on one of those still counts as shaded or covered.
 
-- A hinge divides an awning into its fixed part and its flap, and the folded flap is the open one's mirror image. The formula for that image is proved to be a reflection. (`rules/canopy.stet`, `geometry/side.stet`)
-- No fault is missed, however thin. If a point inside a basket is in the sun, a point inside a post isn't under its awning's fixed part, or a point is inside both a folded awning and something that it has to miss, then that fault is found. "Inside" leaves out edges, and the seams between an awning's panels. (`rules/inspection.stet`)
-- The faults are a set in which a pair of awnings can appear in only one order, so none is found twice.
+- **The shapes that are judged are the player's.** Each awning is its own cloth, moved and turned as the plan says. Its hinge is the plan's line, and the middle of its post is on the fixed side, with a tie settled as above. Baskets, lampposts and posts are octagons 4, 3 and 2 steps wide, where the market has them. The track reaches from 4.95 to 5 steps each side of its middle line. (`rules/scene.stet`, `market.stet`, `rigging.stet`, `cloth.stet`)
+- **A fold is a mirror image.** A hinge divides an awning into its fixed part and its flap, and the folded flap is the open one's mirror image. The formula for that image is proved to be a reflection. (`rules/canopy.stet`, `geometry/side.stet`)
+- **No fault is missed, however thin, and none is false.** A fault is found just when some point shows it: one inside a basket that's in the sun, one inside a post that isn't under its awning's fixed part, or one inside both a folded awning and something that it has to miss. An awning is found to be unhinged just when it has no hinge with cloth on both sides. (`rules/inspection.stet`, `geometry/helly.stet`)
+- **No faults means no harm.** There are none just when every basket is shaded, every awning is hinged and covers its post, and no folded awning meets the track, a lamppost or another's flap. That's stated apart from the rules for faults, so a slip in those can't hide in it. (`rules/harm.stet`)
+- **Each fault goes under one heading, once,** and a pair of awnings can appear in only one order. A heading has nothing under it just when what it promises, such as that every basket is in the shade, is true. (`topics.stet`)
+- **A run ends as cleared just when the train wasn't stopped and the plan has no fault.** Any code that notes a market as cleared has to prove that it holds such a plan for that market. Only three functions and the sound switch may save anything. (`outcome.stet`, `progress.stet`, `app.stet`)
 
 ## What's only tested
 
-- That no false fault is found. Random plans for the real markets are compared with a plain model, both ways.
-- That a plan becomes the right shapes, with the post's side of each hinge fixed, and that a hinge which misses its awning is noticed.
+The proofs stop at plain values, so these are left to tests.
+
+- That the page gives the proved functions the plan that's on the board, draws a row and a mark for each fault that they return, words it rightly, and shows the verdict that they reach. The rows and the number of marks are compared with the inspection on 26 plans, two of them with over thirty faults.
+- That those three functions save the right things, and that changing the plan, even in another tab, calls the train off.
+- Where the train stops, and that it stops just when an awning is in its way. That uses floats, as does all the drawing.
+- The tables that the claims take as given: that each cloth's panels are convex, and that the 24 directions are evenly spaced.
+- That a drag or a key makes the plan that the player meant.
+- That no plan for the eight markets overflows. Random plans are drawn from all that a player can reach.
 - That every market can be solved, and that hints lead to a solution.
-- All that the page draws, lists and saves, and the train's run. The drawing uses floats.
+
+The inspection is also compared with a plain model in floats, both ways, for every kind of fault.
+
+A saved plan is checked as it's loaded, and passed over if its size or one of its numbers doesn't fit. The saved list of cleared markets is taken on trust.
 
 No test listens to the sound.
 
@@ -59,7 +72,7 @@ It's all in site/src.
 |-|-|
 | geometry/ | Exact half-planes, convex regions and their unions, and their outlines for drawing |
 | rules/ | Cloths, hinges, folding, the inspection and the eight markets |
-| gesture, hints, timetable, crowd, stalls, names | Plain functions that the page is built on |
+| gesture, hints, timetable, outcome, topics, crowd, stalls, names | Plain functions that the page is built on |
 | game, ride, progress | The state: the plan, the train's run and what's saved |
 | picture/ | The SVG |
 | app, board, toolbar, report, dispatch, help, keys, sound | The page and its controls |
