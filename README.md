@@ -29,7 +29,7 @@ The toolbar and the keys can do everything that the pointer can, and "How to pla
 Where the brief was silent, the page decides as follows.
 
 - The flap is all the cloth on the far side of the hinge from the post, even if that's two pieces.
-- If a hinge runs through the very middle of its post, the side to the left on the screen is fixed, or the lower side if the hinge is level. Half the post is then under the flap, so the awning is listed as off its post.
+- If a hinge runs through the very middle of its post, the side to the left on the screen is fixed, or the lower side if the hinge is level. Half the post is then beyond the hinge, so the awning is listed as off its post.
 - A flap may land on neither another flap nor another awning's fixed part. Two fixed parts may overlap, and an open flap may overlap anything, even a lamppost.
 - Touching isn't colliding, and two awnings can share the shading of one basket.
 - Baskets, posts and lampposts are the octagons that you see. The track is the whole gravel bed. Shoppers are only scenery.
@@ -44,7 +44,7 @@ These hold for any market and any plan, at every point with rational coordinates
 - **No fault is missed, however thin, and none is false.** A fault is found just when some point shows it: one inside a basket that's in the sun, one inside a post that isn't under its awning's fixed part, or one inside both a folded awning and something that it has to miss. An awning is found to be unhinged just when it has no hinge with cloth on both sides. (`rules/inspection.stet`, `geometry/helly.stet`)
 - **No faults means no harm.** There are none just when every basket is shaded, every awning is hinged and covers its post, and no folded awning meets the track, a lamppost or another's flap. That's stated apart from the rules for faults, so a slip in those can't hide in it. (`rules/harm.stet`)
 - **Each fault goes under one heading, once,** and a pair of awnings can appear in only one order. A heading has nothing under it just when what it promises, such as that every basket is in the shade, is true. (`topics.stet`)
-- **A run ends as cleared just when the train wasn't stopped and the plan has no fault.** Any code that notes a market as cleared has to prove that it holds such a plan for that market. Only three functions and the sound switch may save anything. (`outcome.stet`, `progress.stet`, `app.stet`)
+- **A run ends as cleared just when the train wasn't stopped and the plan has no fault.** Any code that notes a market as cleared has to prove that it holds such a plan for that market. Only three functions and the sound switch may write to local storage. (`outcome.stet`, `progress.stet`, `app.stet`)
 
 ## What's only tested
 
