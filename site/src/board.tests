@@ -1,5 +1,5 @@
 import test_tabs { css, open_tab }
-import ./helpers { corners, drag, hold, listed_faults }
+import ./helpers { corners, drag, hold, listed_faults, press_all }
 
 with test_tabs
 
@@ -99,4 +99,15 @@ test "sending the train in the middle of a drag sets the awning down first" {
   tab.point_at(css("#board"), 40.0, 12.0)
   tab.pointer_up()
   expect corners(tab, kite) == ["51 12", "59 26", "59 6", "67 12"] and tab.is_visible("Skip ahead")
+}
+
+// With its hinge along y = 12, the red fan's flap lands beyond its own cloth.
+const raise_hinge = "h up up up up up up a"
+
+test "a flap that's folded for a stopped train is picked up where it lies" {
+  tab = open_tab("/")
+  press_all(tab, "{raise_hinge} t t")
+  expect tab.count(css(".folded.tint-red")) == 1
+  drag(tab, (8.0, 7.0), (12.0, 7.0))
+  expect corners(tab, ".tint-red .fixed .cloth") == ["11.5 12", "19 6", "24 11", "24 12"]
 }
