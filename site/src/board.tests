@@ -1,4 +1,4 @@
-import test_tabs { css, open_tab }
+import test_tabs { BrowserTab, css, open_tab, wait }
 import ./helpers { corners, drag, hold, listed_faults, press_all }
 
 with test_tabs
@@ -110,4 +110,47 @@ test "a flap that's folded for a stopped train is picked up where it lies" {
   expect tab.count(css(".folded.tint-red")) == 1
   drag(tab, (8.0, 7.0), (12.0, 7.0))
   expect corners(tab, ".tint-red .fixed .cloth") == ["11.5 12", "19 6", "24 11", "24 12"]
+}
+
+// Whether a place is inside a convex path that's on the page, whichever way round it's drawn.
+fn is_inside(tab: BrowserTab, selector: Str, x: F64, y: F64) -> Bool {
+  path = tab.attribute(css(selector), "d") else panic("nothing is drawn there")
+  points = path[1..path.size - 1].split('L').list().map(corner => {
+    numbers = corner.split(' ').list().filter_map(number => number.to_float())
+    (numbers[0], numbers[1])
+  })
+
+  turns = List.filled_by(points.size, i => {
+    (from, to) = (points[i], points[(i + 1) % points.size])
+    (to.0 - from.0) * (y - from.1) - (to.1 - from.1) * (x - from.0)
+  })
+
+  turns.all(turn => turn >= 0.0) or turns.all(turn => turn <= 0.0)
+}
+
+test "a press picks up an awning just where its cloth is drawn, whatever has folded it" {
+  set_time_limit(120s)
+  (keys, time, is_folded) = each(
+    ("a", 0s, false),
+    ("f", 0s, true),
+    ("t", 0s, false),
+    ("t", 2s, true),
+    ("t t", 0s, true),
+    ("n n up n t t", 0s, false),
+  )
+  tab = open_tab("/")
+  tab.set_frame_rate(10)
+  press_all(tab, "{raise_hinge} {keys}")
+  wait(time)
+  expect (tab.count(css(".folded.tint-red")) == 1) == is_folded
+
+  flap = if is_folded { ".tint-red .landing .area" } else { ".tint-red .flap .cloth" }
+  for x in [7.3, 16.3] {
+    for y in [8.2, 23.2] {
+      if tab.count(css(".selected.tint-red")) == 1 { tab.press("n") }
+      is_on_cloth = is_inside(tab, ".tint-red .fixed .cloth", x, y) or is_inside(tab, flap, x, y)
+      drag(tab, (x, y), (x, y))
+      expect (tab.count(css(".selected.tint-red")) == 1) == is_on_cloth
+    }
+  }
 }
