@@ -1,6 +1,7 @@
 // The market as it's seen from above, and the pointer on it.
 import ./game
 import ./geometry/outline { Vector }
+import ./geometry/shape { Shape }
 import ./picture/awnings { Awning, Posts }
 import ./picture/ground { Ground, Lampposts }
 import ./picture/handles { Handles, Stroke }
@@ -17,12 +18,24 @@ fn place_of(event: PointerEvent) -> Vector {
   Vector { x: event.x, y: event.y }.times(F64(market_width) / event.width)
 }
 
+// Both the drawing and the pointer go by this, so an awning is picked up where it's seen.
+fn is_folded(awning: Size) -> Bool { game.shows_folded or ride.must_fold(awning) }
+
+fn shapes_as_drawn() -> List<Shape> {
+  canopies = game.scene.canopies
+  List.filled_by(canopies.size, i => if is_folded(i) {
+    canopies[i].folded()
+  } else {
+    canopies[i].open
+  })
+}
+
 fn is_dragging(event: PointerEvent) -> Bool { game.drag is not none and event.id == @pointer_id }
 
 fn press(event: PointerEvent) {
   if event.button != 0 or (game.drag is not none and event.id != @pointer_id) { return }
   @pointer_id = event.id
-  game.grab(place_of(event), if event.touch { 1.8 } else { 0.9 })
+  game.grab(place_of(event), if event.touch { 1.8 } else { 0.9 }, shapes_as_drawn())
 }
 
 pub view Board() {
@@ -47,7 +60,7 @@ pub view Board() {
         rigging={game.plan[i]}
         canopy={canopy}
         is_selected={i == game.selected}
-        is_folded={game.shows_folded or ride.must_fold(i)}
+        is_folded={is_folded(i)}
       />
     }
     <Posts market={game.market} scene={game.scene}/>

@@ -2,6 +2,7 @@
 import extra/undo
 import ./geometry/grid { Point }
 import ./geometry/outline { Vector }
+import ./geometry/shape { Shape }
 import ./gesture { Change, Drag, Grip }
 import ./hints
 import ./progress
@@ -128,16 +129,16 @@ fn with_change(take riggings: List<Rigging>, change: Change?) -> List<Rigging> {
   riggings
 }
 
-// `slack` is how far the pointer may be from a handle and still take hold of it.
-pub fn grab(place: Vector, slack: F64) {
+// `slack` is how far the pointer may be from a handle and still take hold of it. `shapes` has each
+// awning as the player sees it, open or folded.
+pub fn grab(place: Vector, slack: F64, shapes: [Shape]) {
   handle = gesture.handle_at(@selected, @settled[@selected], place, slack)
-  grip = handle else grip_on_cloth(place)
+  grip = handle else grip_on_cloth(place, shapes)
   @drag = Drag { grip, from: place, to: place }
 }
 
 // Selects the awning at a place, if there is one. A drag from bare ground draws, with either tool.
-fn grip_on_cloth(place: Vector) -> Grip {
-  shapes = @scene.canopies.map(canopy => if @shows_folded { canopy.folded() } else { canopy.open })
+fn grip_on_cloth(place: Vector, shapes: [Shape]) -> Grip {
   @selected = gesture.awning_at(shapes, @selected, place) else return :pen
   if @tool == :move { :cloth(@selected) } else { :pen }
 }
