@@ -84,3 +84,12 @@ test "the flap that's seen to fold lands exactly on the outline that's judged" {
   expect flap.x.is_near(landing.x, 0.5) and flap.width.is_near(landing.width, 0.5)
   expect flap.y.is_near(landing.y, 0.5) and flap.height.is_near(landing.height, 0.5)
 }
+
+test "a stroke where two awnings overlap hinges the selected one" {
+  tab = open_tab("/")
+  drag(tab, (60.0, 6.0), (34.0, 35.0))
+  tab.click("Hinge")
+  expect tab.has_text(css(".guidance"), "Draw a line across the green kite")
+  drag(tab, (30.0, 36.0), (38.0, 36.0))
+  expect tab.count(css(".tint-green .flap")) == 1 and tab.count(css(".tint-blue .flap")) == 0
+}
