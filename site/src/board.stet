@@ -67,6 +67,6 @@ pub view Board() {
     <Marks market={game.market} scene={game.scene} faults={game.faults} spotlight={game.spotlight}/>
     <Lampposts market={game.market} scene={game.scene}/>
     <Handles awning={game.selected} rigging={game.plan[game.selected]}/>
-    if game.drag is some(drag) and drag.grip == :pen { <Stroke from={drag.from} to={drag.to}/> }
+    if game.drag is some(drag) and drag.grip is :pen(_) { <Stroke from={drag.from} to={drag.to}/> }
   </svg>
 }

@@ -139,8 +139,8 @@ pub fn grab(place: Vector, slack: F64, shapes: [Shape]) {
 
 // Selects the awning at a place, if there is one. A drag from bare ground draws, with either tool.
 fn grip_on_cloth(place: Vector, shapes: [Shape]) -> Grip {
-  @selected = gesture.awning_at(shapes, @selected, place) else return :pen
-  if @tool == :move { :cloth(@selected) } else { :pen }
+  @selected = gesture.awning_at(shapes, @selected, place) else return :pen(@selected)
+  if @tool == :move { :cloth(@selected) } else { :pen(@selected) }
 }
 
 pub fn drag_to(place: Vector) {

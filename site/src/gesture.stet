@@ -12,7 +12,12 @@ pub const knob_distance = 7.0
 // Anything shorter is a slip of the hand, and draws no hinge.
 const shortest_stroke = 3.0
 
-pub type Grip = cloth(awning: Size) | hinge(awning: Size) | knob(awning: Size, place: Vector) | pen
+// A pen knows which awning was selected when its stroke began.
+pub type Grip =
+  | cloth(awning: Size)
+  | hinge(awning: Size)
+  | knob(awning: Size, place: Vector)
+  | pen(selected: Size)
 
 pub data Drag { grip: Grip, from: Vector, to: Vector }
 
@@ -51,7 +56,7 @@ pub fn Drag.change(self, market: Market, plan: [Rigging]) -> Change? {
       awning,
       rigging: try aimed_at(plan[awning], place.plus(travel)),
     }
-    :pen => {
+    :pen(_) => {
       awning = try @most_crossed(market, plan)
       Change { awning, rigging: Rigging { ..plan[awning], hinge: @hinge_for(plan[awning]) } }
     }
