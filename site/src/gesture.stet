@@ -56,8 +56,8 @@ pub fn Drag.change(self, market: Market, plan: [Rigging]) -> Change? {
       awning,
       rigging: try aimed_at(plan[awning], place.plus(travel)),
     }
-    :pen(_) => {
-      awning = try @most_crossed(market, plan)
+    :pen(selected) => {
+      awning = try @most_crossed(market, plan, selected)
       Change { awning, rigging: Rigging { ..plan[awning], hinge: @hinge_for(plan[awning]) } }
     }
   }
@@ -68,8 +68,8 @@ fn aimed_at(rigging: Rigging, place: Vector) -> Rigging? {
   Rigging { ..rigging, hinge: Hinge((try rigging.hinge).pivot, heading) }
 }
 
-// The awning that has the longest stretch of the stroke over it.
-fn Drag.most_crossed(self, market: Market, plan: [Rigging]) -> Size? {
+// The awning that has the longest stretch of the stroke over it. A tie is settled as for a press.
+fn Drag.most_crossed(self, market: Market, plan: [Rigging], selected: Size) -> Size? {
   travel = @to.minus(@from)
   if travel.length() < shortest_stroke { return none }
   samples = List.filled_by(101, i => @from.plus(travel.times(F64(i) / 100.0)))
@@ -79,7 +79,8 @@ fn Drag.most_crossed(self, market: Market, plan: [Rigging]) -> Size? {
   })
 
   most = try counts.max()
-  if most > 0 { counts.find(most) } else { none }
+  if most == 0 { return none }
+  if counts[selected] == most { selected } else { counts.find_last_where(count => count == most) }
 }
 
 // The pivot goes where the stroke passes the awning's center, so that snapping the heading shifts
