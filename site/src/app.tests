@@ -75,6 +75,15 @@ test "a fault that's put right while it's pointed at doesn't leave the others di
   expect tab.count(css(".dimmed")) == 0
 }
 
+test "a fault that comes back after the pointer has left isn't picked out" {
+  tab = open_tab("/")
+  tab.hover(css("li", text: "The green kite is in the train's way."))
+  press_all(tab, "n n up")
+  tab.hover(css("h1"))
+  tab.press("down")
+  expect tab.count(css(".collision")) == 1 and tab.count(css(".lit, .dimmed")) == 0
+}
+
 test "the help gives the rules and the keys, and keys pressed there don't move anything" {
   tab = open_tab("/")
   tab.click("How to play")
