@@ -100,3 +100,28 @@ test "the longest lists are shown in full" {
   expect faults(Scene(market, plan)).size > 30
   expect_every_fault_once(market, plan)
 }
+
+test "a line is picked out only while it's pointed at, however it leaves the list and returns" {
+  set_time_limit(120s)
+  line = each(
+    "beans",
+    "The green kite is in the train's way.",
+    "The blue skirt needs a hinge across it.",
+  )
+  tab = open_tab("/")
+  other = open_tab("/")
+
+  // Pressing Enter on a button leaves the pointer where it is.
+  (player, away, back) = each(
+    (tab, ["Hint", "Hint", "Hint", "Hint"][..], "Start over"),
+    (other, ["Hint", "Hint", "Hint", "Hint"][..], "Start over"),
+    (tab, ["Lamplighter"][..], "First Train"),
+  )
+  tab.hover(css("li", text: line))
+  expect tab.count(css(".lit")) == 1
+  for button in away { player.press_in(button, "enter") }
+  tab.hover(css("h1"))
+  expect tab.count(css(".lit, .dimmed")) == 0
+  player.press_in(back, "enter")
+  expect tab.is_visible(line) and tab.count(css(".lit, .dimmed")) == 0
+}
