@@ -34,13 +34,14 @@ pub var selected: Size = 0
 pub var tool = Tool.move
 pub var shows_folded = false
 
-// The fault whose row in the list is being pointed at. A row that goes gets no pointerleave.
-var pointed_at: Fault? = none
+// The fault whose row in the list is being pointed at.
+pub var spotlight: Fault? = none
 
-pub live spotlight = if @pointed_at is some(fault) and @faults.has(fault) {
-  some(fault)
-} else {
-  none
+// A row that goes is never told that it's been left.
+task forget_spotlight {
+  restart on @faults
+
+  if @spotlight is some(fault) and not @faults.has(fault) { @spotlight = none }
 }
 
 // Undoing past another tab's change would erase it.
@@ -58,7 +59,7 @@ pub fn open_market(index: Size) {
   progress.note_playing(@market)
 }
 
-pub fn shine_on(fault: Fault?) { @pointed_at = fault }
+pub fn shine_on(fault: Fault?) { @spotlight = fault }
 
 pub fn select(awning: Size) { @selected = awning }
 
