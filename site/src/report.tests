@@ -125,3 +125,11 @@ test "a line is picked out only while it's pointed at, however it leaves the lis
   player.press_in(back, "enter")
   expect tab.is_visible(line) and tab.count(css(".lit, .dimmed")) == 0
 }
+
+test "a basket that's listed can be found on the board from the keyboard" {
+  tab = open_tab("/")
+  tab.press("right")
+  tab.focus("Start over")
+  tab.press("tab")
+  expect tab.count(css(".lit .sun")) == 1
+}
