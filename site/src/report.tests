@@ -2,7 +2,7 @@ import json { Json }
 import random
 import test_tabs { BrowserTab, css, open_tab }
 import ./geometry/grid { Point }
-import ./helpers { solve_by_hints }
+import ./helpers { listed_faults, solve_by_hints }
 import ./rules/inspection { faults }
 import ./rules/market { Market }
 import ./rules/markets { markets }
@@ -132,4 +132,41 @@ test "a basket that's listed can be found on the board from the keyboard" {
   tab.focus("Start over")
   tab.press("tab")
   expect tab.count(css(".lit .sun")) == 1
+}
+
+// Tells the marks apart by the first thing that's drawn in the lit one.
+fn lit_mark(tab: BrowserTab) -> List<Text?> {
+  expect tab.count(css(".lit")) == 1
+  ["d", "cx", "cy"].map(name => tab.attribute(css(".lit > :first-child"), name))
+}
+
+test "Tab reaches every line, and picks out the same mark as pointing at it does" {
+  set_time_limit(120s)
+  market = markets[3]
+  plan: List<Rigging> = [
+    Rigging { center: Point(40, 30), hinge: Hinge(Point(0, 0), 6) },
+    Rigging { center: Point(36, 28) },
+  ]
+
+  // The plan has faults of every kind.
+  found = faults(Scene(market, plan)).keys()
+  expect found.any(it => it is :unshaded(_)) and found.any(it => it is :on_track(_))
+  expect found.any(it => it is :on_lamppost(_, _)) and found.any(it => it is :clash(_, _))
+  expect found.any(it => it is :off_post(_)) and found.any(it => it is :unhinged(_))
+
+  tab = tab_with(market, plan)
+  pointed_at = listed_faults(tab).map(line => {
+    tab.hover(css("li", text: line))
+    lit_mark(tab)
+  })
+
+  tab.hover(css("h1"))
+  tab.focus("Start over")
+  for mark in pointed_at {
+    tab.press("tab")
+    expect lit_mark(tab) == mark
+  }
+
+  tab.focus("Hint")
+  expect tab.count(css(".lit, .dimmed")) == 0
 }
