@@ -13,7 +13,7 @@ It's a web page of HTML and SVG, written in Stet. Stet's pages are experimental,
 
 - Drag an awning to move it, and press R to turn it. A basket's rim has the color of the awning that it's meant for.
 - Draw a hinge by dragging across an awning, starting on the ground, or starting anywhere with the Hinge tool. Slide it by its middle, and tilt it by a knob. A dashed outline shows where the flap will land.
-- The list beside the board says what's still wrong. Point at a line to find it on the board.
+- The list beside the board says what's still wrong. Point at a line, or reach it with Tab, to find it on the board.
 - A market is cleared when the train gets through with nothing on the list.
 
 The toolbar and the keys can do everything that the pointer can, and "How to play" lists the keys. Hint gives away one step. Your plans and the markets you've cleared are kept in the browser.

@@ -34,7 +34,7 @@ pub var selected: Size = 0
 pub var tool = Tool.move
 pub var shows_folded = false
 
-// The fault whose row in the list is being pointed at.
+// The fault whose row in the list is being pointed at, or has the focus.
 pub var spotlight: Fault? = none
 
 // A row that goes is never told that it's been left.
@@ -136,6 +136,9 @@ pub fn grab(place: Vector, slack: F64, shapes: [Shape]) {
   handle = gesture.handle_at(@selected, @settled[@selected], place, slack)
   grip = handle else grip_on_cloth(place, shapes)
   @drag = Drag { grip, from: place, to: place }
+
+  // A finger on the board doesn't take the focus from a row that was tapped.
+  @spotlight = none
 }
 
 // Selects the awning at a place, if there is one. A drag from bare ground draws, with either tool.

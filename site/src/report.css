@@ -9,6 +9,7 @@ h3 { display: flex; align-items: center; gap: 0.45rem; margin: 0 0 0.15rem; font
 ul { margin: 0; padding: 0; list-style: none }
 li, p { margin: 0; padding: 0.15rem 0.5rem; border-inline-start: 2px solid var(--tone); margin-inline-start: 0.45rem; font-size: 0.85rem; line-height: 1.3 }
 li:hover { background: color-mix(in srgb, var(--tone) 12%, transparent); cursor: default }
+li button { font: inherit; text-align: start; cursor: inherit }
 p { color: var(--muted-foreground) }
 
 .topic-shade ul { display: flex; flex-wrap: wrap; gap: 0.25rem; margin-inline-start: 0.45rem; padding: 0.15rem 0.5rem; border-inline-start: 2px solid var(--tone) }

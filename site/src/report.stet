@@ -36,7 +36,14 @@ view Findings(topic: Topic) {
       <ul>
         for fault in @faults key fault {
           <li on.pointerenter={game.shine_on(fault)} on.pointerleave={game.shine_on(none)}>
-            {names.describe(game.market, fault)}
+            <button
+              class="plain"
+              on.click={game.shine_on(fault)}
+              on.focus={game.shine_on(fault)}
+              on.blur={game.shine_on(none)}
+            >
+              {names.describe(game.market, fault)}
+            </button>
           </li>
         }
       </ul>

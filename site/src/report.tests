@@ -2,7 +2,7 @@ import json { Json }
 import random
 import test_tabs { BrowserTab, css, open_tab }
 import ./geometry/grid { Point }
-import ./helpers { listed_faults, solve_by_hints }
+import ./helpers { listed_faults, press_all, solve_by_hints }
 import ./rules/inspection { faults }
 import ./rules/market { Market }
 import ./rules/markets { markets }
@@ -169,4 +169,25 @@ test "Tab reaches every line, and picks out the same mark as pointing at it does
 
   tab.focus("Hint")
   expect tab.count(css(".lit, .dimmed")) == 0
+}
+
+test "the keys still work from a line, and once that line has gone" {
+  tab = open_tab("/")
+  press_all(tab, "n n")
+  tab.press_in("The green kite is in the train's way.", "up")
+  expect tab.is_visible("Nothing collides.") and tab.count(css(".lit, .dimmed")) == 0
+  tab.press("down")
+  expect tab.count(css(".collision")) == 1 and tab.count(css(".lit, .dimmed")) == 0
+}
+
+test "a line that's tapped is picked out until the board is touched" {
+  tab = open_tab("/")
+  tab.tap(css("li", text: "beans"))
+  expect tab.count(css(".lit .sun")) == 1
+  tab.finger_down(css("#board"), 60.0, 6.0)
+  tab.finger_move(css("#board"), 59.0, 12.0)
+  tab.finger_up()
+  expect tab.count(css(".lit, .dimmed")) == 0
+  tab.tap(css("li", text: "beans"))
+  expect tab.count(css(".lit .sun")) == 1
 }
