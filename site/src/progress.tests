@@ -93,3 +93,13 @@ test "a saved plan of the right size is passed over if a number in it is out of 
   expect tab.is_disabled("Start over") != is_used
   expect (corners(tab, fan) == fan_at_start) != is_used
 }
+
+test "starting over can still be undone once another tab has opened a market" {
+  tab = open_tab("/")
+  other = open_tab("/")
+  tab.press("right")
+  tab.click("Start over")
+  other.click("Rush Hour")
+  tab.press("ctrl+z")
+  expect corners(tab, fan) == fan_nudged
+}
