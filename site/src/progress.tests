@@ -103,3 +103,29 @@ test "starting over can still be undone once another tab has opened a market" {
   tab.press("ctrl+z")
   expect corners(tab, fan) == fan_nudged
 }
+
+test "Undo and Redo are kept, whatever another tab saves, unless it changes this plan" {
+  set_time_limit(120s)
+  tab = open_tab("/")
+  other = open_tab("/")
+  press_all(tab, "right right ctrl+z")
+  (buttons, changes_plan) = each(
+    ("Sound", false),
+    ("Lamplighter", false),
+    ("Lamplighter,Nudge up", false),
+    ("Sound,Lamplighter,Hint,Hint,Hint,Hint,Send the train,Skip ahead", false),
+    ("Nudge up", true),
+    ("Start over", true),
+    ("Nudge up,Undo", true),
+    ("Nudge up,Lamplighter", true),
+  )
+  for button in buttons.split(',') { other.click(button) }
+  expect tab.is_disabled("Undo") == changes_plan and tab.is_disabled("Redo") == changes_plan
+
+  // The next step here is undone to the plan that it was made on, and leaves the other's work.
+  before = corners(tab, fan)
+  others_faults = listed_faults(other)
+  press_all(tab, "down ctrl+z")
+  expect corners(tab, fan) == before and listed_faults(other) == others_faults
+  expect tab.is_disabled("Undo") == changes_plan
+}
