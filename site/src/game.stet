@@ -44,11 +44,14 @@ task forget_spotlight {
   if @spotlight is some(fault) and not @faults.has(fault) { @spotlight = none }
 }
 
-// Undoing past another tab's change would erase it.
-task forget_history {
-  restart on progress.outside_changes
+// The plan as this tab last saved it, which is what the history leads back from.
+var own_plan = List<Rigging>()
 
-  @history.clear()
+// Undoing past another tab's change to this plan would erase it.
+task forget_history {
+  restart on @settled
+
+  if @settled != @own_plan { @history.clear() }
 }
 
 pub fn open_market(index: Size) {
@@ -71,6 +74,11 @@ pub fn show_folded(is_folded: Bool) { @shows_folded = is_folded }
 fn settle(riggings: List<Rigging>) {
   if riggings == @settled { return }
   @history.record(@settled)
+  save(riggings)
+}
+
+fn save(riggings: List<Rigging>) {
+  @own_plan = riggings
   progress.save_plan(@market, riggings)
 }
 
@@ -114,13 +122,13 @@ pub fn give_hint() {
 pub fn undo_step() {
   @drag = none
   var riggings = copy @settled
-  if @history.undo(edit riggings) { progress.save_plan(@market, riggings) }
+  if @history.undo(edit riggings) { save(riggings) }
 }
 
 pub fn redo_step() {
   @drag = none
   var riggings = copy @settled
-  if @history.redo(edit riggings) { progress.save_plan(@market, riggings) }
+  if @history.redo(edit riggings) { save(riggings) }
 }
 
 fn change_by(gesture: Drag?) -> Change? { (try gesture).change(@market, @settled) }

@@ -15,10 +15,7 @@ data Saved {
 
 Saved is Json
 
-// Counts the changes that other tabs have made.
-pub var outside_changes = 0
-
-live store = storage.slot("awnings", Saved {}, on.outside_change: @outside_changes += 1)
+live store = storage.slot("awnings", Saved {})
 
 pub fn last_played() -> Size {
   markets.find_where(market => market.name == @store.value.last_played) else 0

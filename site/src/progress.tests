@@ -62,6 +62,8 @@ test "the game goes on when nothing can be saved" {
   tab.set_storage_full(true)
   press_all(tab, "right right left")
   expect corners(tab, fan) == fan_nudged
+  press_all(tab, "ctrl+z ctrl+z ctrl+z")
+  expect corners(tab, fan) == fan_at_start
 }
 
 test "a saved plan that doesn't fit is passed over" {
