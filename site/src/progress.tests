@@ -131,3 +131,15 @@ test "Undo and Redo are kept, whatever another tab saves, unless it changes this
   expect corners(tab, fan) == before and listed_faults(other) == others_faults
   expect tab.is_disabled("Undo") == changes_plan
 }
+
+test "a number out of range in one market's plan doesn't lose the cleared markets" {
+  tab = open_tab("/")
+  off_board = `[{"center": {"x": 73, "y": 1}}, {"center": {"x": 1, "y": 1}}]`
+  tab.store(
+    :local,
+    "awnings",
+    `{"cleared": ["Turn About"], "plans": {"Lamplighter": ` + off_board + "}}",
+  )
+  tab.reload()
+  expect tab.texts(css(".station.cleared")) == ["2"]
+}
