@@ -1,4 +1,4 @@
-import test_tabs { css, open_tab }
+import test_tabs { BrowserTab, css, open_tab }
 import ./helpers { corners, listed_faults, press_all }
 
 with test_tabs
@@ -142,4 +142,47 @@ test "a number out of range in one market's plan doesn't lose the cleared market
   )
   tab.reload()
   expect tab.texts(css(".station.cleared")) == ["2"]
+}
+
+const full_save =
+  `{"last_played": "Turn About", "cleared": ["First Train", "Elbow Room"], "plans": {`
+    + `"First Train": [{"center": {"x": 11, "y": 12}, "turns": 1}, {"center": {"x": 13, "y": 14}}, `
+    + `{"center": {"x": 15, "y": 16}, "hinge": {"pivot": {"x": 2, "y": 3}, "heading": 19}}], `
+    + `"Lamplighter": [{"center": {"x": 21, "y": 22}}, {"center": {"x": 23, "y": 24}}]}}`
+
+const all_parts: List<Text> = ["cleared 1", "cleared 5", "last played", "plan 1", "plan 4"]
+
+// The parts of `full_save` that the page shows, found by visiting each market that has a plan.
+fn parts_kept(tab: BrowserTab) -> List<Text> {
+  var kept = tab.texts(css(".station.cleared")).map(number => "cleared {number}")
+  if tab.texts(css("h2")) == ["Turn About"] { kept.push("last played") }
+  for number in ["1", "4"] {
+    tab.click(css(".station", text: number))
+    if not tab.is_disabled("Start over") { kept.push("plan {number}") }
+  }
+
+  kept
+}
+
+test "a part of the save that can't be read costs only that part, even after the next save" {
+  set_time_limit(120s)
+  (value, part) = each(
+    (`"Turn About"`, "last played"),
+    (`"Elbow Room"`, "cleared 5"),
+    (`{"x": 13, "y": 14}`, "plan 1"),
+    ("19", "plan 1"),
+    ("21", "plan 4"),
+  )
+  damaged = full_save.replace(value, each("-99", "true", "[0.5]"))
+  others = all_parts.filter(it => it != part)
+
+  tab = open_tab("/")
+  tab.store(:local, "awnings", damaged)
+  tab.reload()
+  expect parts_kept(tab) == others
+
+  // Visiting the markets has saved which was played last.
+  tab.reload()
+  expect parts_kept(tab) == others.filter(it => it != "last played")
+  expect tab.stored_keys(:local).any(key => tab.stored(:local, key) == damaged)
 }
