@@ -60,7 +60,7 @@ The proofs stop at plain values, so these are left to tests.
 
 The inspection is also compared with a plain model in floats, both ways, for every kind of fault.
 
-A saved plan is checked as it's loaded, and passed over if its size or one of its numbers doesn't fit. The saved list of cleared markets is taken on trust.
+A saved plan is checked as it's loaded, and passed over if its size or one of its numbers doesn't fit. That costs none of the other plans, and no cleared market. The saved list of cleared markets is taken on trust.
 
 No test listens to the sound.
 

@@ -15,7 +15,26 @@ data Saved {
 
 Saved is Json
 
-live store = storage.slot("awnings", Saved {})
+live store = storage.slot("awnings", Saved {}, from_text: read_saved)
+
+fn read_saved(text: Str) -> Saved? {
+  if json.try_decode<Saved>(text) is some(whole) { whole } else { readable_parts(text) }
+}
+
+// A part that doesn't fit is passed over, and costs none of the others.
+fn readable_parts(text: Str) -> Saved? {
+  doc = try json.parse_object(text)
+  var saved = Saved { last_played: doc.at("last_played").as_text() else "" }
+  for plan in doc.at("plans").as_object() else json.no_members {
+    saved.plans[plan.name] = plan.value.decode<List<Rigging>>() catch _ { continue }
+  }
+
+  for market in doc.at("cleared").as_list() else json.no_items {
+    if market.as_text() is some(name) { saved.cleared.add(name) }
+  }
+
+  saved
+}
 
 pub fn last_played() -> Size {
   markets.find_where(market => market.name == @store.value.last_played) else 0

@@ -1,4 +1,5 @@
 // What the player chooses for one awning: where it hangs, which way it faces, and its hinge.
+import json { Json }
 import ../geometry/grid { Point }
 import ../geometry/heading { Heading, quarter_turn }
 import ../geometry/side { Side, Spot, depth, rightward, spot_at }
@@ -19,6 +20,8 @@ pub fn Hinge.new(pivot: Point, heading: Heading) -> Hinge {
 
 pub data Rigging { center: Point, turns: Int = 0, hinge: Hinge? = none }
   where 0 <= center.x <= market_width and 0 <= center.y <= market_height and 0 <= turns < 4
+
+Rigging is Json
 
 // The center stops at the market's edge, so an awning can't be dragged out of sight.
 pub fn Rigging.moved(self, offset: Point) -> Rigging {
