@@ -25,3 +25,14 @@ test "hints lead from a near miss to a plan that works" (
 
   expect inspection.faults(Scene(market, plan)).is_empty()
 }
+
+test "a hint leaves a working hinge alone when a shared basket is in the sun" {
+  market = markets[2]
+  var plan = market.solution()
+  plan[2] = plan[2].with_hinge_moved(Point(0, 1))
+  expect inspection.faults(Scene(market, plan)).is_empty()
+
+  // The green boot shares the mackerel with the orange fan, which hasn't been moved yet.
+  plan[3] = market.awnings[3].start
+  expect next_hint(market, plan, 2)?.awning == 3
+}
