@@ -36,3 +36,24 @@ test "a hint leaves a working hinge alone when a shared basket is in the sun" {
   plan[3] = market.awnings[3].start
   expect next_hint(market, plan, 2)?.awning == 3
 }
+
+// Every awning in turn is where the solution has it, with a hinge of the player's own, and all the
+// others are where they start.
+test "a hint changes just a hinge only if the awning's own fold or rigging is at fault" (
+  slip: (Step, Step),
+  notches: Step,
+) {
+  set_time_limit(120s)
+  for market in markets {
+    for i, awning in market.awnings {
+      var plan = market.starting_plan()
+      plan[i] = awning.solution.with_hinge_moved(Point(slip.0, slip.1)).with_hinge_tilted(notches)
+      if next_hint(market, plan, i)?.awning != i { continue }
+      expect inspection.faults(Scene(market, plan)).any(fault => match fault {
+        :unshaded(_) => false
+        :off_post(it) | :unhinged(it) | :on_track(it) | :on_lamppost(it, _) => it == i
+        :clash(first, second) => first == i or second == i
+      })
+    }
+  }
+}
