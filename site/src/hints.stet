@@ -15,14 +15,22 @@ pub fn next_hint(market: Market, plan: [Rigging], selected: Size) -> Change? {
     awning = (selected + offset) % plan.size
     (current, answer) = (plan[awning], solution[awning])
     if current == answer or not troubled.has(awning) { continue }
-    is_in_place = current.center == answer.center and current.turns == answer.turns
     return Change {
       awning,
-      rigging: if is_in_place { answer } else { Rigging { ..answer, hinge: none } },
+      rigging: if is_in_place(market, plan, awning) {
+        answer
+      } else {
+        Rigging { ..answer, hinge: none }
+      },
     }
   }
 
   none
+}
+
+fn is_in_place(market: Market, plan: [Rigging], awning: Size) -> Bool {
+  (current, answer) = (plan[awning], market.awnings[awning].solution)
+  current.center == answer.center and current.turns == answer.turns
 }
 
 fn awnings_in_trouble(market: Market, plan: [Rigging]) -> List<Size> {
@@ -32,7 +40,11 @@ fn awnings_in_trouble(market: Market, plan: [Rigging]) -> List<Size> {
     match fault {
       :off_post(i) | :unhinged(i) | :on_track(i) | :on_lamppost(i, _) => troubled.push(i)
       :clash(i, j) => troubled.extend([i, j])
-      :unshaded(basket) => troubled.extend([keepers[basket].0, keepers[basket].1])
+      :unshaded(basket) => {
+        // An awning that's in place is doing its share, whatever its hinge.
+        (first, second) = keepers[basket]
+        troubled.extend([first, second].filter(i => not is_in_place(market, plan, i)))
+      }
     }
   }
 
