@@ -12,6 +12,9 @@ pub fn outcome_of(market: Market, plan: [Rigging], blocker: Size?) -> Outcome {
   // A market is cleared just when the train gets through with nothing on the list.
   claim (result == :cleared) == (blocker is none and faults(Scene(market, plan)).is_empty())
 
+  // The train is said to have stopped just when it did, and for the awning that stopped it.
+  claim every awning: Size { (result == :stopped(awning)) == (blocker == awning) }
+
   if blocker is some(awning) { return :stopped(awning) }
   if faults(Scene(market, plan)).is_empty() { :cleared } else { :scraped }
 }
