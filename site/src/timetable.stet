@@ -43,7 +43,9 @@ pub fn Timetable.new(track: Track, scene: Scene) -> Timetable {
   }
 
   for awning in 0..stalls.size {
-    obstacle = stretch_of(track, inspection.evidence(scene, :on_track(awning))) else continue
+    overlap = inspection.evidence(scene, :on_track(awning))
+    if overlap.is_empty() { continue }
+    obstacle = stretch_of(track, overlap) else panic("an overlap has no corners")
     stop = obstacle.start - 0.5
     if stop < arrival { (arrival, blocker) = (stop, awning) }
   }

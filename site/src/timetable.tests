@@ -1,4 +1,5 @@
 import ./geometry/grid { Point }
+import ./geometry/heading
 import ./rules/markets { markets }
 import ./rules/rigging { Hinge, Rigging }
 
@@ -54,4 +55,27 @@ test "the train on a slanting track stops for any overlap, whichever way the hin
       expect (Timetable(market.track, scene).blocker == 1) == is_in_the_way
     }
   }
+}
+
+// The stop is worked out here from the track's own step, and not by `position_of`.
+test "a train that stops is half a step short of the nearest overlap, on any track" (
+  number: MarketNumber,
+  riggings: [Rigging; 6],
+) {
+  set_time_limit(120s)
+  market = markets[number]
+  scene = Scene(market, riggings[..market.awnings.size])
+  step = Vector.of(heading.step(market.track.heading))
+  overlaps =
+    scene.canopies.map(canopy => outline.corners(canopy.folded().intersection(scene.track)))
+  distances = overlaps.map(corners => {
+    corners.map(corner => corner.minus(Vector.of(market.track.through)).dot(step) / step.length())
+  })
+
+  nearest = distances.flat_map(it => it).min() else return
+  timetable = Timetable(market.track, scene)
+  expect timetable.departure < timetable.arrival and timetable.arrival.is_near(nearest - 0.5, 0.001)
+  expect timetable.blocker is some(awning)
+    and distances[awning].any(it => it.is_near(nearest, 0.001))
+    and timetable.stalls[awning].must_clear(timetable.arrival)
 }
