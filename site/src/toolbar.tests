@@ -93,3 +93,14 @@ test "a stroke where two awnings overlap hinges the selected one" {
   drag(tab, (30.0, 36.0), (38.0, 36.0))
   expect tab.count(css(".tint-green .flap")) == 1 and tab.count(css(".tint-blue .flap")) == 0
 }
+
+// At 45°, as above, a hinge's true angle and its even share of a turn happen to be the same.
+test "a flap is flipped about its hinge's true angle" {
+  (keys, angle) = each(("r r", "14.03"), ("e e e", "158.19"))
+  tab = open_tab("/")
+  press_all(tab, "h {keys}")
+  onto_hinge = "[transform^=\"translate(12 18) rotate({angle}\"]"
+  and_back = "[transform^=\"rotate(-{angle}\"][transform$=\"translate(-12 -18)\"]"
+  expect tab.count(css("{onto_hinge} > .flap > {and_back} > .cloth")) == 1
+  expect tab.count(css(".hinge{onto_hinge}")) == 1
+}
