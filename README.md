@@ -9,10 +9,21 @@ It's a web page of HTML and SVG, written in Stet. Stet's pages are experimental,
     stet prove          # proves the claims
     stet release        # writes the site to site/dist
 
+## Open questions
+
+The brief doesn't settle these. Each says what the page does today, and what it could do instead.
+
+1. **May a fixed part be in two pieces, with the post under only one?** It may, so the other piece hangs from the flap and stays put. Turn About can be cleared that way, with a hinge across the green arrow's barb and a corner of its shaft. That could be a fault under Rigging, which would refuse some plans that pass today.
+2. **May an open flap pass through a lamppost?** It may, since the brief asks only folded awnings to miss them. At least five markets can be cleared that way, though no hint does it. It could be a collision.
+3. **Should Undo outlast a reload or a visit to another market?** It doesn't, so a plan that Start over or Hint has replaced is then gone. Each market could keep its own history.
+4. **Should a stroke ignore a flap that's folded away?** A hinge is always drawn on the open cloth, so a stroke over the ground that a folded flap has left gives that awning a new hinge. It could count only the cloth that shows.
+5. **Should a hinge's knobs work while they're hidden?** They fade while the train runs and after it has cleared the market, but a drag from where one was still tilts the hinge. They could stay in sight, or stop working.
+6. **Should "cleared" be checked again?** A market stays cleared when its plan is changed, and the saved list is taken on trust, so anyone can edit their own. The page could keep each winning plan, and inspect it as it loads.
+
 ## How to play
 
 - Drag an awning to move it, and press R to turn it. A basket's rim has the color of the awning that it's meant for.
-- Draw a hinge by dragging across an awning, starting on the ground, or starting anywhere with the Hinge tool. Slide it by its middle, and tilt it by a knob. A dashed outline shows where the flap will land.
+- Draw a hinge by dragging across an awning, starting on the ground, or starting anywhere with the Hinge tool. Slide it by its middle, and tilt it by a knob. A dashed outline shows where the flap will land. A stroke goes to the awning that it crosses most, and in a tie to the selected one.
 - The list beside the board says what's still wrong. Point at a line, or reach it with Tab, to find it on the board.
 - A market is cleared when the train gets through with nothing on the list.
 
@@ -44,19 +55,20 @@ These hold for any market and any plan, at every point with rational coordinates
 - **No fault is missed, however thin, and none is false.** A fault is found just when some point shows it: one inside a basket that's in the sun, one inside a post that isn't under its awning's fixed part, or one inside both a folded awning and something that it has to miss. An awning is found to be unhinged just when it has no hinge with cloth on both sides. (`rules/inspection.stet`, `geometry/helly.stet`)
 - **No faults means no harm.** There are none just when every basket is shaded, every awning is hinged and covers its post, and no folded awning meets the track, a lamppost or another's flap. That's stated apart from the rules for faults, so a slip in those can't hide in it. (`rules/harm.stet`)
 - **Each fault goes under one heading, once,** and a pair of awnings can appear in only one order. A heading has nothing under it just when what it promises, such as that every basket is in the shade, is true. (`topics.stet`)
-- **A run ends as cleared just when the train wasn't stopped and the plan has no fault.** Any code that notes a market as cleared has to prove that it holds such a plan for that market. Only three functions and the sound switch may write to local storage. (`outcome.stet`, `progress.stet`, `app.stet`)
+- **A run ends as cleared just when the train wasn't stopped and the plan has no fault.** If it was stopped, the outcome has the awning that it was stopped for. Every caller of `note_cleared` has to prove that it holds a plan with no fault for that market. Only that function, two others and the sound switch may write to local storage. (`outcome.stet`, `progress.stet`, `app.stet`)
 
 ## What's only tested
 
 The proofs stop at plain values, so these are left to tests.
 
 - That the page gives the proved functions the plan that's on the board, draws a row and a mark for each fault that they return, words it rightly, and shows the verdict that they reach. The rows and the number of marks are compared with the inspection on 26 plans, two of them with over thirty faults.
-- That those three functions save the right things, and that changing the plan, even in another tab, calls the train off.
-- Where the train stops, and that it stops just when an awning is in its way. That uses floats, as does all the drawing.
+- That those three functions save the right things, which includes that only `note_cleared` adds to the cleared markets, and that changing the plan, even in another tab, calls the train off.
+- Where the train stops, for which awning, and that it stops just when one is in its way. That uses floats, as does all the drawing.
 - The tables that the claims take as given: that each cloth's panels are convex, and that the 24 directions are evenly spaced.
-- That a drag or a key makes the plan that the player meant.
+- That a drag or a key makes the plan that the player meant, and that a press picks up an awning where it's drawn.
+- That Undo and Redo are kept until another tab changes the plan that's on the board.
 - That no plan for the eight markets overflows. Random plans are drawn from all that a player can reach.
-- That every market can be solved, and that hints lead to a solution.
+- That every market can be solved, that hints lead to a solution, and that a hint changes just a hinge only when that awning collides or is badly rigged.
 
 The inspection is also compared with a plain model in floats, both ways, for every kind of fault.
 
