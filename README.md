@@ -9,25 +9,14 @@ It's a web page of HTML and SVG, written in Stet. Stet's pages are experimental,
     stet prove          # proves the claims
     stet release        # writes the site to site/dist
 
-## Open questions
-
-The brief doesn't settle these. Each says what the page does today, and what it could do instead.
-
-1. **May a fixed part be in two pieces, with the post under only one?** It may, so the other piece hangs from the flap and stays put. Turn About can be cleared that way, with a hinge across the green arrow's barb and a corner of its shaft. That could be a fault under Rigging, which would refuse some plans that pass today.
-2. **May an open flap pass through a lamppost?** It may, since the brief asks only folded awnings to miss them. At least five markets can be cleared that way, though no hint does it. It could be a collision.
-3. **Should Undo outlast a reload or a visit to another market?** It doesn't, so a plan that Start over or Hint has replaced is then gone. Each market could keep its own history.
-4. **Should a stroke ignore a flap that's folded away?** A hinge is always drawn on the open cloth, so a stroke over the ground that a folded flap has left gives that awning a new hinge. It could count only the cloth that shows.
-5. **Should a hinge's knobs work while they're hidden?** They fade while the train runs and after it has cleared the market, but a drag from where one was still tilts the hinge. They could stay in sight, or stop working.
-6. **Should "cleared" be checked again?** A market stays cleared when its plan is changed, and the saved list is taken on trust, so anyone can edit their own. The page could keep each winning plan, and inspect it as it loads.
-
 ## How to play
 
 - Drag an awning to move it, and press R to turn it. A basket's rim has the color of the awning that it's meant for.
-- Draw a hinge by dragging across an awning, starting on the ground, or starting anywhere with the Hinge tool. Slide it by its middle, and tilt it by a knob. A dashed outline shows where the flap will land. A stroke goes to the awning that it crosses most, and in a tie to the selected one.
+- Draw a hinge by dragging across an awning, starting on the ground, or starting anywhere with the Hinge tool. Slide it by its middle, and tilt it by a knob. A dashed outline shows where the flap will land. A stroke goes to the awning that it crosses most, and in a tie to the selected one. A hinge is always drawn on the open cloth, even where the flap is folded away.
 - The list beside the board says what's still wrong. Point at a line, or reach it with Tab, to find it on the board.
-- A market is cleared when the train gets through with nothing on the list.
+- A market is cleared when the train gets through with nothing on the list. It stays cleared, whatever then becomes of its plan.
 
-The toolbar and the keys can do everything that the pointer can, and "How to play" lists the keys. Hint gives away one step. Your plans and the markets you've cleared are kept in the browser.
+The toolbar and the keys can do everything that the pointer can, and "How to play" lists the keys. Hint gives away one step. Your plans and the markets you've cleared are kept in the browser, where the list of cleared markets is taken on trust. Undo doesn't outlast a reload or a change of market.
 
 ## The rules
 
@@ -40,8 +29,9 @@ The toolbar and the keys can do everything that the pointer can, and "How to pla
 Where the brief was silent, the page decides as follows.
 
 - The flap is all the cloth on the far side of the hinge from the post, even if that's two pieces.
+- A fixed part may be in two pieces, with the post under only one. The hinge is one stiff bar, and holds both.
 - If a hinge runs through the very middle of its post, the side to the left on the screen is fixed, or the lower side if the hinge is level. Half the post is then beyond the hinge, so the awning is listed as off its post.
-- A flap may land on neither another flap nor another awning's fixed part. Two fixed parts may overlap, and an open flap may overlap anything, even a lamppost.
+- A flap may land on neither another flap nor another awning's fixed part. Two fixed parts may overlap, and an open flap may overlap anything. It may even pass over a lamppost, since the brief asks only folded awnings to miss them.
 - Touching isn't colliding, and two awnings can share the shading of one basket.
 - Baskets, posts and lampposts are the octagons that you see. The track is the whole gravel bed. Shoppers are only scenery.
 - Awnings snap to a grid and turn by quarters. A hinge goes through a point of the grid, in one of 24 directions, so the rules are judged in whole numbers with no tolerance.
@@ -72,7 +62,7 @@ The proofs stop at plain values, so these are left to tests.
 
 The inspection is also compared with a plain model in floats, both ways, for every kind of fault.
 
-A saved plan is checked as it's loaded, and passed over if its size or one of its numbers doesn't fit. That costs none of the other plans, and no cleared market. The saved list of cleared markets is taken on trust.
+A saved plan is checked as it's loaded, and passed over if its size or one of its numbers doesn't fit. That costs none of the other plans, and no cleared market.
 
 No test listens to the sound.
 

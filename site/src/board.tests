@@ -92,6 +92,13 @@ test "in the folded view, a flap isn't picked up where it would be when open" {
   expect not tab.is_disabled("Undo")
 }
 
+test "a hinge is drawn on the open cloth, even where the flap is folded away" {
+  tab = open_tab("/")
+  tab.click("Folded")
+  drag(tab, (8.0, 23.0), (22.0, 23.0))
+  expect corners(tab, ".tint-red .flap .cloth") == ["11.25 23", "15 26", "18 23"]
+}
+
 test "sending the train in the middle of a drag sets the awning down first" {
   tab = open_tab("/")
   hold(tab, (60.0, 6.0), (59.0, 12.0))

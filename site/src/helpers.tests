@@ -1,4 +1,7 @@
-import test_tabs { BrowserTab, css }
+import json { Json }
+import test_tabs { BrowserTab, css, open_tab }
+import ./rules/market { Market }
+import ./rules/rigging { Rigging }
 
 // The corners of a drawn path, sorted, so that it doesn't matter which comes first.
 pub fn corners(tab: BrowserTab, selector: Str) -> List<Text> {
@@ -36,3 +39,18 @@ pub fn solve_by_hints(tab: BrowserTab) {
     if not tab.is_disabled("Hint") { tab.click("Hint") }
   }
 }
+
+data Saved { last_played: Text, plans: Map<Text, List<Rigging>> }
+
+Saved is Json
+
+// Opens the page at a market, with this plan saved for it.
+pub fn tab_with(market: Market, plan: List<Rigging>) -> BrowserTab {
+  saved = Saved { last_played: market.name, plans: Map.of([market], it => (it.name, copy plan)) }
+  tab = open_tab("/")
+  tab.store(:local, "awnings", json.encode(saved))
+  tab.reload()
+  tab
+}
+
+pub fn verdict(tab: BrowserTab) -> List<Text> { tab.texts(css(".verdict p")) }

@@ -35,6 +35,19 @@ test "starting over can be undone" {
   expect corners(tab, fan) == fan_nudged
 }
 
+test "Undo and Redo don't outlast a reload or a change of market" {
+  tab = open_tab("/")
+  press_all(tab, "right right ctrl+z")
+  if each(true, false) {
+    tab.reload()
+  } else {
+    tab.click("Turn About")
+    tab.click("First Train")
+  }
+
+  expect corners(tab, fan) == fan_nudged and tab.is_disabled("Undo") and tab.is_disabled("Redo")
+}
+
 test "a hint places an awning, and the next one hinges it" {
   tab = open_tab("/")
   tab.click("Hint")

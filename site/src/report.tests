@@ -1,8 +1,7 @@
-import json { Json }
 import random
 import test_tabs { BrowserTab, css, open_tab }
 import ./geometry/grid { Point }
-import ./helpers { listed_faults, press_all, solve_by_hints }
+import ./helpers { listed_faults, press_all, solve_by_hints, tab_with }
 import ./rules/inspection { faults }
 import ./rules/market { Market }
 import ./rules/markets { markets }
@@ -38,18 +37,6 @@ test "an awning that's off its post is listed under Rigging, and the other headi
   expect lines_under(tab, "Open") == ["Every basket is in the shade."]
   expect lines_under(tab, "Folded") == ["Nothing collides."]
   expect lines_under(tab, "Rigging") == ["The fixed part of the blue kite doesn't cover its post."]
-}
-
-data Saved { last_played: Text, plans: Map<Text, List<Rigging>> }
-
-Saved is Json
-
-fn tab_with(market: Market, plan: List<Rigging>) -> BrowserTab {
-  saved = Saved { last_played: market.name, plans: Map.of([market], it => (it.name, copy plan)) }
-  tab = open_tab("/")
-  tab.store(:local, "awnings", json.encode(saved))
-  tab.reload()
-  tab
 }
 
 fn expect_every_fault_once(market: Market, plan: List<Rigging>) {

@@ -1,6 +1,10 @@
 import test_tabs { BrowserTab, css, open_tab, wait }
-import ./helpers { listed_faults, press_all, solve_by_hints }
+import ./geometry/grid { Point }
+import ./helpers { listed_faults, press_all, solve_by_hints, tab_with, verdict }
+import ./rules/market { Market }
 import ./rules/markets { markets }
+import ./rules/rigging { Hinge, Rigging }
+import ./rules/scene { Scene }
 
 with test_tabs
 
@@ -10,8 +14,6 @@ fn quiet_tab() -> BrowserTab {
   tab.click("Sound")
   tab
 }
-
-fn verdict(tab: BrowserTab) -> List<Text> { tab.texts(css(".verdict p")) }
 
 fn folded(tab: BrowserTab) -> List<Str> {
   ["red", "blue", "green"].filter(color => tab.count(css(".folded.tint-{color}")) == 1)
@@ -158,4 +160,39 @@ test "a double click sends the train, and doesn't skip its run" {
   tab = quiet_tab()
   tab.double_click(css(".send"))
   expect tab.is_visible("Skip ahead") and verdict(tab) == []
+}
+
+fn expect_to_clear(market: Market, plan: List<Rigging>) {
+  tab = tab_with(market, plan)
+  tab.click("Sound")
+  press_all(tab, "t t")
+  expect listed_faults(tab) == [] and not tab.is_disabled("Start over")
+  expect verdict(tab) == ["Clear through, and every basket back in the shade!"]
+}
+
+test "a fixed part may be in two pieces, with the post under only one" {
+  var plan = markets[1].solution()
+
+  // The green arrow's hinge goes through (70, 31) and (66, 32).
+  plan[2] = Rigging { center: Point(60, 29), turns: 3, hinge: Hinge(Point(10, 2), 22) }
+  expect_to_clear(markets[1], plan)
+}
+
+test "an open flap may pass over a lamppost" {
+  var plan = markets[3].solution()
+
+  // The blue hammer's hinge goes through (60, 28) and (59, 29).
+  plan[1] = Rigging { center: Point(49, 30), turns: 2, hinge: Hinge(Point(11, -2), 18) }
+  scene = Scene(markets[3], plan)
+  expect not scene.canopies[1].flap.intersection(scene.lampposts[2]).is_empty()
+  expect_to_clear(markets[3], plan)
+}
+
+test "a market stays cleared when its plan is given up" {
+  tab = quiet_tab()
+  solve_by_hints(tab)
+  press_all(tab, "t t")
+  tab.click("Start over")
+  tab.reload()
+  expect tab.is_visible("First Train, cleared") and listed_faults(tab).size == 9
 }
