@@ -19,6 +19,9 @@ claim never uses Storage.set except [
   SoundSwitch,
 ]
 
+// A plan that's saved any other way is taken for another tab's, and empties the history.
+claim never uses progress.save_plan except [game.save]
+
 view Page() {
   <div class="page" on.keydown={keys.press(event)}>
     <header>

@@ -1,3 +1,4 @@
+import random
 import test_tabs { BrowserTab, css, open_tab }
 import ./helpers { corners, listed_faults, press_all }
 
@@ -33,6 +34,38 @@ test "starting over can be undone" {
   expect corners(tab, fan) == fan_at_start
   tab.click("Undo")
   expect corners(tab, fan) == fan_nudged
+}
+
+test "one Redo leaves the rest of the history to undo and redo" {
+  tab = open_tab("/")
+  for button in ["Nudge right", "Nudge right", "Undo", "Undo", "Redo"] { tab.click(button) }
+  expect tab.is_enabled("Undo") and tab.is_enabled("Redo")
+  tab.click("Redo")
+  expect corners(tab, fan) == ["17 6", "22 11", "22 18", "7 14", "7 18"]
+  for _ in 0..2 { tab.click("Undo") }
+  expect corners(tab, fan) == fan_at_start
+}
+
+test "Undo and Redo go back and forth through all of this tab's steps, in any order" {
+  set_time_limit(120s)
+  var rng = random.new(each(0..4))
+  tab = open_tab("/")
+
+  // Every step nudges the fan right, so its place tells which plan is on the board.
+  var now = 0, latest = 0
+  for _ in 0..30 {
+    key = ["right", "ctrl+z", "ctrl+shift+z"][rng.below(3)]
+    tab.press(key)
+    match key {
+      "ctrl+z" => now = max(now - 1, 0)
+      "ctrl+shift+z" => now = min(now + 1, latest)
+      else => (now, latest) = (now + 1, now + 1)
+    }
+
+    expect corners(tab, fan).has("{15 + now} 6")
+    expect tab.is_enabled("Undo") == (now > 0)
+    expect tab.is_enabled("Redo") == (now < latest)
+  }
 }
 
 test "Undo and Redo don't outlast a reload or a change of market" {
