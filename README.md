@@ -46,6 +46,7 @@ These hold for any market and any plan, at every point with rational coordinates
 - **No faults means no harm.** There are none just when every basket is shaded, every awning is hinged and covers its post, and no folded awning meets the track, a lamppost or another's flap. That's stated apart from the rules for faults, so a slip in those can't hide in it. (`rules/harm.stet`)
 - **Each fault goes under one heading, once,** and a pair of awnings can appear in only one order. A heading has nothing under it just when what it promises, such as that every basket is in the shade, is true. (`topics.stet`)
 - **A run ends as cleared just when the train wasn't stopped and the plan has no fault.** If it was stopped, the outcome has the awning that it was stopped for. Every caller of `note_cleared` has to prove that it holds a plan with no fault for that market. Only that function, two others and the sound switch may write to local storage, and a plan is saved only by the function that also marks it as this tab's own. (`outcome.stet`, `progress.stet`, `app.stet`)
+- **A hint is one step.** It gives an awning the solution's place and turn and no hinge, or, if it has those already, just the solution's hinge. Which awning gets the hint, and that there is one, are only tested. (`hints.stet`)
 
 ## What's only tested
 

@@ -9,6 +9,16 @@ import ./stalls
 // Most awnings can be rigged in many ways, so one that's in no trouble is left as the player has
 // it. Of the rest, the selected one comes first. Returns none if nothing's wrong.
 pub fn next_hint(market: Market, plan: [Rigging], selected: Size) -> Change? {
+  // A hint is one step: the solution's place and turn with no hinge, or else just its hinge.
+  claim if result is some(hint) {
+    (before, goal) = (plan[hint.awning], market.awnings[hint.awning].solution)
+    hint.rigging == if before.center == goal.center and before.turns == goal.turns {
+      goal
+    } else {
+      Rigging { center: goal.center, turns: goal.turns }
+    }
+  }
+
   solution = market.solution()
   troubled = awnings_in_trouble(market, plan)
   for offset in 0..plan.size {

@@ -1,6 +1,6 @@
 import random
 import test_tabs { BrowserTab, css, open_tab }
-import ./helpers { corners, listed_faults, press_all }
+import ./helpers { corners, listed_faults, press_all, solve_by_hints }
 
 with test_tabs
 
@@ -91,6 +91,19 @@ test "a hint places an awning, and the next one hinges it" {
   tab.click("Hint")
   tab.click("Hint")
   expect listed_faults(tab) == [] and tab.is_disabled("Hint")
+}
+
+test "a hint turns an awning back, and leaves its hinge for the next one" {
+  tab = open_tab("/")
+  solve_by_hints(tab)
+  tab.click("Select the blue skirt")
+  tab.press("r")
+  tab.click("Hint")
+  expect corners(tab, ".tint-blue .fixed .cloth") == ["31 22", "31 40", "45 26", "45 36"]
+  expect listed_faults(tab)
+    == ["The blue skirt is in the train's way.", "The blue skirt needs a hinge across it."]
+  tab.click("Hint")
+  expect listed_faults(tab) == []
 }
 
 test "another tab's change shows, and can't be undone from here" {
