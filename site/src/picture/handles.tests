@@ -1,0 +1,42 @@
+import test_tabs { BrowserTab, css, open_tab }
+import ../helpers { drag, listed_faults, press_all, solve_by_hints, verdict }
+
+with test_tabs
+
+// A test can't read an opacity, but `on-show` is all that fades the handles and the outlines.
+fn shows(tab: BrowserTab, selector: Str) -> Bool {
+  tab.is_visible(css("#board:not(.on-show) {selector}"))
+}
+
+// First Train, with the red fan selected. Its pivot is at (12, 18), and a knob is at (19, 18).
+fn solved_tab() -> BrowserTab {
+  tab = open_tab("/")
+  tab.click("Sound")
+  solve_by_hints(tab)
+  tab.click("Select the red fan")
+  tab
+}
+
+// Whether the red fan's hinge goes through this point, at an angle that starts with these digits.
+fn has_hinge(tab: BrowserTab, pivot: Str, degrees: Str) -> Bool {
+  tab.count(css(".tint-red .hinge[transform^=\"translate({pivot}) rotate({degrees}\"]")) == 1
+}
+
+test "the handles show, and a knob works, once the train has had to stop" {
+  tab = open_tab("/")
+  tab.click("Send the train")
+  expect not shows(tab, ".handles")
+  tab.click("Skip ahead")
+  expect verdict(tab) == ["The train had to stop for the green kite."]
+  expect shows(tab, ".handles.tint-red")
+  drag(tab, (19.0, 17.0), (19.0, 15.0))
+  expect has_hinge(tab, "12 18", "165.9")
+}
+
+test "the handles and the outline show once the train has got by with something still wrong" {
+  tab = solved_tab()
+  press_all(tab, "left t t")
+  expect listed_faults(tab) == ["lychees"]
+  expect verdict(tab) == ["The train got by, with 1 problem still to put right."]
+  expect shows(tab, ".handles.tint-red") and shows(tab, ".tint-red:not(.folded) .landing")
+}
