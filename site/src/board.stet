@@ -61,6 +61,7 @@ pub view Board() {
         canopy={canopy}
         is_selected={i == game.selected}
         is_folded={is_folded(i)}
+        is_outlined={not game.shows_folded}
       />
     }
     <Posts market={game.market} scene={game.scene}/>

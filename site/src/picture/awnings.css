@@ -11,10 +11,13 @@
 .lining { fill: var(--tint); opacity: 0; transition: opacity 0.1s 0.2s }
 .folded .lining { opacity: 0.55 }
 
-.landing { opacity: var(--guide-opacity, 1); transition: opacity 0.3s; pointer-events: none }
-.folded .landing { opacity: 0 }
+.landing { opacity: 0; transition: opacity 0.3s; pointer-events: none }
+.outlined .landing { opacity: var(--guide-opacity, 1) }
 .landing .area { fill: var(--tint-dark); fill-opacity: 0.13 }
 .landing .edge { fill: none; stroke: var(--tint-dark); stroke-width: 0.17; stroke-dasharray: 0.6 0.45 }
+
+/* A flap that a stopped train keeps folded lies on its outline, which its hem would cover. */
+.outlined.folded .flap .hem { stroke-opacity: calc(1 - var(--guide-opacity, 1)) }
 
 .hinge { stroke: #3b2f25; stroke-width: 0.56 }
 .knuckles { stroke: #f0cf7a; stroke-width: 0.28; stroke-dasharray: 1 0.3 }

@@ -7,11 +7,19 @@ import ../rules/market { Market }
 import ../rules/rigging { Rigging }
 import ../rules/scene { Scene }
 
-pub view Awning(index: Size, rigging: Rigging, canopy: Canopy, is_selected: Bool, is_folded: Bool) {
+pub view Awning(
+  index: Size,
+  rigging: Rigging,
+  canopy: Canopy,
+  is_selected: Bool,
+  is_folded: Bool,
+  is_outlined: Bool,
+) {
   <g
     class="awning tint-{names.color_of(index).name}"
     class.selected={is_selected}
     class.folded={is_folded}
+    class.outlined={is_outlined}
   >
     <defs>
       <pattern
@@ -30,10 +38,6 @@ pub view Awning(index: Size, rigging: Rigging, canopy: Canopy, is_selected: Bool
     if rigging.hinge is some(hinge) and rigging.pivot() is some(pivot) {
       angle = outline.degrees(hinge.heading)
       onto_hinge = "translate({pivot.x} {pivot.y}) rotate({angle})"
-      <g class="landing">
-        <path class="area" d={outline.path(canopy.folded_flap)}/>
-        <path class="edge" d={outline.hem(canopy.folded_flap)}/>
-      </g>
       // The style sheet flips the flap top to bottom, in a frame whose x axis is the hinge.
       <g transform={onto_hinge}>
         <g class="flap">
@@ -42,6 +46,10 @@ pub view Awning(index: Size, rigging: Rigging, canopy: Canopy, is_selected: Bool
             <path class="lining" d={outline.path(canopy.flap)}/>
           </g>
         </g>
+      </g>
+      <g class="landing">
+        <path class="area" d={outline.path(canopy.folded_flap)}/>
+        <path class="edge" d={outline.hem(canopy.folded_flap)}/>
       </g>
       <g clip-path="url(#cloth-{index})">
         <path class="hinge" transform={onto_hinge} d="M-30 0H30"/>

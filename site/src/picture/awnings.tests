@@ -5,7 +5,7 @@ with test_tabs
 
 // A test can't read an opacity, so this goes by the classes that set it.
 fn shows_outline(tab: BrowserTab) -> Bool {
-  tab.is_visible(css("#board:not(.on-show) .tint-red:not(.folded) .landing"))
+  tab.is_visible(css("#board:not(.on-show) .tint-red.outlined .landing"))
 }
 
 test "the red fan's dashed outline shows once the train has stopped beside it" {

@@ -38,5 +38,5 @@ test "the handles and the outline show once the train has got by with something 
   press_all(tab, "left t t")
   expect listed_faults(tab) == ["lychees"]
   expect verdict(tab) == ["The train got by, with 1 problem still to put right."]
-  expect shows(tab, ".handles.tint-red") and shows(tab, ".tint-red:not(.folded) .landing")
+  expect shows(tab, ".handles.tint-red") and shows(tab, ".tint-red.outlined .landing")
 }
