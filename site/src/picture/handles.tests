@@ -1,5 +1,5 @@
-import test_tabs { BrowserTab, css, open_tab }
-import ../helpers { drag, listed_faults, press_all, solve_by_hints, verdict }
+import test_tabs { BrowserTab, css, open_tab, wait }
+import ../helpers { corners, drag, listed_faults, press_all, solve_by_hints, verdict }
 
 with test_tabs
 
@@ -39,4 +39,16 @@ test "the handles and the outline show once the train has got by with something 
   expect listed_faults(tab) == ["lychees"]
   expect verdict(tab) == ["The train got by, with 1 problem still to put right."]
   expect shows(tab, ".handles.tint-red") and shows(tab, ".tint-red.outlined .landing")
+}
+
+test "a drag from beside a hidden knob moves the awning, during a run and after a clear" {
+  tab = solved_tab()
+  tab.set_frame_rate(10)
+  tab.click("Send the train")
+  wait(each(2s, 10s))
+  expect tab.is_visible("Skip ahead") or tab.is_visible("Next market")
+  drag(tab, (19.0, 17.0), (19.0, 15.0))
+  expect corners(tab, ".tint-red .fixed .cloth") == ["15 4", "20 16", "20 9", "5 12", "5 16"]
+  expect has_hinge(tab, "12 16", "0)") and listed_faults(tab) == ["bananas"]
+  expect tab.count(css(".train")) == 0 and verdict(tab) == []
 }
