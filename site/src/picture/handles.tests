@@ -52,3 +52,37 @@ test "a drag from beside a hidden knob moves the awning, during a run and after 
   expect has_hinge(tab, "12 16", "0)") and listed_faults(tab) == ["bananas"]
   expect tab.count(css(".train")) == 0 and verdict(tab) == []
 }
+
+test "each handle works just when it shows, and otherwise a press goes to what's under it" {
+  set_time_limit(120s)
+  (keys, is_shown) = each(
+    ("a", true),
+    ("f", true),
+    ("t", false),
+    ("t t", false),
+    ("t t t", false),
+    ("t t n n n", false),
+    ("t t left right", true),
+    ("n up n n t t", true),
+  )
+  tab = solved_tab()
+
+  // These are a knob, the slider and the bar, with what a drag two steps up does to the hinge.
+  for (x, pivot, degrees) in [
+    (19.0, "12 18", "165.9"), (12.0, "12 16", "0)"), (8.5, "12 16", "0)"),
+  ] {
+    press_all(tab, keys)
+    expect shows(tab, ".handles.tint-red") == is_shown
+    drag(tab, (x, 17.5), (x, 15.5))
+    expect corners(tab, ".tint-red .fixed .cloth").has(if is_shown { "15 6" } else { "15 4" })
+    expect if is_shown { has_hinge(tab, pivot, degrees) } else { has_hinge(tab, "12 16", "0)") }
+    tab.click("Undo")
+  }
+}
+
+test "with the hinge tool, a stroke from a hidden knob draws a new hinge" {
+  tab = solved_tab()
+  press_all(tab, "h t t")
+  drag(tab, (19.0, 18.0), (19.0, 12.0))
+  expect has_hinge(tab, "19 16", "90)")
+}
