@@ -2,6 +2,7 @@
 import ./game
 import ./geometry/outline { Vector }
 import ./geometry/shape { Shape }
+import ./gesture { Grip }
 import ./picture/awnings { Awning, Posts }
 import ./picture/ground { Ground, Lampposts }
 import ./picture/handles { Handles, Stroke }
@@ -30,12 +31,21 @@ fn shapes_as_drawn() -> List<Shape> {
   })
 }
 
+// While the market is on show, the handles are neither drawn nor taken hold of.
+live is_on_show = ride.is_moving or ride.outcome == :cleared
+
+fn handle_under(event: PointerEvent) -> Grip? {
+  if @is_on_show { return none }
+  slack = if event.touch { 1.8 } else { 0.9 }
+  gesture.handle_at(game.selected, game.plan[game.selected], place_of(event), slack)
+}
+
 fn is_dragging(event: PointerEvent) -> Bool { game.drag is not none and event.id == @pointer_id }
 
 fn press(event: PointerEvent) {
   if event.button != 0 or (game.drag is not none and event.id != @pointer_id) { return }
   @pointer_id = event.id
-  game.grab(place_of(event), if event.touch { 1.8 } else { 0.9 }, shapes_as_drawn())
+  game.grab(place_of(event), handle_under(event), shapes_as_drawn())
 }
 
 pub view Board() {
@@ -45,7 +55,7 @@ pub view Board() {
     role="img"
     aria-label="The market from above"
     class.drawing={game.tool == :hinge}
-    class.on-show={ride.is_moving or ride.outcome == :cleared}
+    class.on-show={@is_on_show}
     on.pointerdown={press(event)}
     on.pointermove={if is_dragging(event) { game.drag_to(place_of(event)) }}
     on.pointerup={if is_dragging(event) { game.let_go() }}
@@ -67,7 +77,7 @@ pub view Board() {
     <Posts market={game.market} scene={game.scene}/>
     <Marks market={game.market} scene={game.scene} faults={game.faults} spotlight={game.spotlight}/>
     <Lampposts market={game.market} scene={game.scene}/>
-    <Handles awning={game.selected} rigging={game.plan[game.selected]}/>
+    if not @is_on_show { <Handles awning={game.selected} rigging={game.plan[game.selected]}/> }
     if game.drag is some(drag) and drag.grip is :pen(_) { <Stroke from={drag.from} to={drag.to}/> }
   </svg>
 }

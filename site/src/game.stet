@@ -138,10 +138,9 @@ fn with_change(take riggings: List<Rigging>, change: Change?) -> List<Rigging> {
   riggings
 }
 
-// `slack` is how far the pointer may be from a handle and still take hold of it. `shapes` has each
-// awning as the player sees it, open or folded.
-pub fn grab(place: Vector, slack: F64, shapes: [Shape]) {
-  handle = gesture.handle_at(@selected, @settled[@selected], place, slack)
+// This goes by what the player sees: the handle that's in sight at the place, if there is one, and
+// each awning's shape, open or folded.
+pub fn grab(place: Vector, handle: Grip?, shapes: [Shape]) {
   grip = handle else grip_on_cloth(place, shapes)
   @drag = Drag { grip, from: place, to: place }
 

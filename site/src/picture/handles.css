@@ -1,4 +1,4 @@
-.handles { opacity: var(--guide-opacity, 1); transition: opacity 0.3s; stroke: var(--tint-dark); fill: #fff; stroke-width: 0.24; stroke-linecap: round }
+.handles { stroke: var(--tint-dark); fill: #fff; stroke-width: 0.24; stroke-linecap: round }
 .bar { stroke-width: 0.12 }
 .bar, .slider { cursor: move }
 .knob { cursor: pointer }

@@ -3,7 +3,7 @@ import ../helpers { corners, drag, listed_faults, press_all, solve_by_hints, ver
 
 with test_tabs
 
-// A test can't read an opacity, but `on-show` is all that fades the handles and the outlines.
+// A test can't read an opacity, but `on-show` is all that fades the working lines.
 fn shows(tab: BrowserTab, selector: Str) -> Bool {
   tab.is_visible(css("#board:not(.on-show) {selector}"))
 }
