@@ -15,9 +15,14 @@ import ./rules/rigging { market_height, market_width }
 // Only the pointer that began a drag can go on with it, so a second finger does nothing.
 var pointer_id = 0
 
-fn place_of(event: PointerEvent) -> Vector {
-  Vector { x: event.x, y: event.y }.times(F64(market_width) / event.width)
-}
+// A finger wobbles as it taps, and on a phone that's enough to move an awning and lose a clear. So
+// the touch that ends the show is no drag until it's this many pixels from where it began.
+const tap_wobble = 8.0
+var tap_start: Vector? = none
+
+fn pixel_of(event: PointerEvent) -> Vector { Vector { x: event.x, y: event.y } }
+
+fn place_of(event: PointerEvent) -> Vector { pixel_of(event).times(F64(market_width) / event.width) }
 
 // Both the drawing and the pointer go by this, so an awning is picked up where it's seen.
 fn is_folded(awning: Size) -> Bool { game.shows_folded or ride.must_fold(awning) }
@@ -32,7 +37,16 @@ fn shapes_as_drawn() -> List<Shape> {
 }
 
 // While the market is on show, the handles are neither drawn nor taken hold of.
-live is_on_show = ride.is_moving or ride.outcome == :cleared
+live is_on_show = ride.is_moving or (ride.outcome == :cleared and not @is_back_at_work)
+
+// A press after a clear ends the show, so that a winning hinge can still be adjusted.
+var is_back_at_work = false
+
+task renew_show {
+  restart on ride.outcome
+
+  @is_back_at_work = false
+}
 
 fn handle_under(event: PointerEvent) -> Grip? {
   if @is_on_show { return none }
@@ -45,7 +59,15 @@ fn is_dragging(event: PointerEvent) -> Bool { game.drag is not none and event.id
 fn press(event: PointerEvent) {
   if event.button != 0 or (game.drag is not none and event.id != @pointer_id) { return }
   @pointer_id = event.id
+  @tap_start = if event.touch and @is_on_show and not ride.is_moving { pixel_of(event) } else { none }
   game.grab(place_of(event), handle_under(event), shapes_as_drawn())
+  @is_back_at_work = true
+}
+
+fn follow(event: PointerEvent) {
+  if @tap_start is some(start) and pixel_of(event).minus(start).length() < tap_wobble { return }
+  @tap_start = none
+  game.drag_to(place_of(event))
 }
 
 pub view Board() {
@@ -57,7 +79,7 @@ pub view Board() {
     class.drawing={game.tool == :hinge}
     class.on-show={@is_on_show}
     on.pointerdown={press(event)}
-    on.pointermove={if is_dragging(event) { game.drag_to(place_of(event)) }}
+    on.pointermove={if is_dragging(event) { follow(event) }}
     on.pointerup={if is_dragging(event) { game.let_go() }}
     on.pointercancel={if is_dragging(event) { game.cancel_drag() }}
   >

@@ -86,3 +86,59 @@ test "with the hinge tool, a stroke from a hidden knob draws a new hinge" {
   drag(tab, (19.0, 18.0), (19.0, 12.0))
   expect has_hinge(tab, "19 16", "90)")
 }
+
+const cleared = "Clear through, and every basket back in the shade!"
+
+test "a click after a clear brings the handles back, and changes nothing else" {
+  tab = solved_tab()
+  press_all(tab, "t t")
+  drag(tab, (13.0, 12.0), (13.0, 12.0))
+  expect shows(tab, ".handles.tint-red") and shows(tab, ".tint-red.outlined .landing")
+  expect verdict(tab) == [cleared]
+  drag(tab, (19.0, 17.0), (19.0, 15.0))
+  expect has_hinge(tab, "12 18", "165.9")
+  expect listed_faults(tab) == ["The red fan is in the train's way."]
+
+  // The steps to undo are that drag, and then the last hint.
+  tab.click("Undo")
+  expect listed_faults(tab) == []
+  tab.click("Undo")
+  expect listed_faults(tab).has("The green kite needs a hinge across it.")
+}
+
+test "a tap after a clear does the same, anywhere on a phone's board, though the finger wobbles" {
+  set_time_limit(120s)
+  tab = solved_tab()
+  tab.resize(390, 844)
+
+  // These are on the red fan, on its hidden knob and slider, on the kite and on bare ground.
+  for (x, y) in [(13.0, 12.0), (19.0, 18.0), (12.0, 18.0), (60.0, 15.0), (30.0, 5.0)] {
+    press_all(tab, "t t")
+    expect not shows(tab, ".handles")
+    saved = tab.stored(:local, "awnings")
+    tab.finger_down(css("#board"), x, y)
+    tab.finger_move(css("#board"), x + 0.7, y - 0.7)
+    tab.finger_up()
+    expect shows(tab, ".handles") and verdict(tab) == [cleared]
+    expect tab.stored(:local, "awnings") == saved
+  }
+}
+
+test "a finger can still drag an awning straight after a clear" {
+  tab = solved_tab()
+  tab.resize(390, 844)
+  press_all(tab, "t t")
+  tab.finger_down(css("#board"), 19.0, 17.0)
+  tab.finger_move(css("#board"), 19.0, 15.0)
+  tab.finger_up()
+  expect has_hinge(tab, "12 16", "0)") and listed_faults(tab) == ["bananas"]
+}
+
+test "a click while the train runs brings no handles back, then or after the clear" {
+  tab = solved_tab()
+  tab.press("t")
+  drag(tab, (13.0, 12.0), (13.0, 12.0))
+  expect tab.is_visible("Skip ahead") and not shows(tab, ".handles")
+  tab.press("t")
+  expect verdict(tab) == [cleared] and not shows(tab, ".handles")
+}
