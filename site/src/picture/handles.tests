@@ -1,5 +1,8 @@
 import test_tabs { BrowserTab, css, open_tab, wait }
-import ../helpers { corners, drag, listed_faults, press_all, solve_by_hints, verdict }
+import ../geometry/grid { Point }
+import ../helpers { corners, drag, listed_faults, press_all, solve_by_hints, tab_with, verdict }
+import ../rules/markets { markets }
+import ../rules/rigging { Hinge, Rigging }
 
 with test_tabs
 
@@ -141,4 +144,23 @@ test "a click while the train runs brings no handles back, then or after the cle
   expect tab.is_visible("Skip ahead") and not shows(tab, ".handles")
   tab.press("t")
   expect verdict(tab) == [cleared] and not shows(tab, ".handles")
+}
+
+// First Train, after a run that has left a verdict over the bottom of the board.
+fn stopped_tab(center: Point, hinge: Hinge) -> BrowserTab {
+  var plan = markets[0].starting_plan()
+  plan[0] = Rigging { ..plan[0], center, hinge }
+  tab = tab_with(markets[0], plan)
+  tab.click("Sound")
+  press_all(tab, "t t")
+  wait(1s)
+  tab
+}
+
+test "a knob that's behind the verdict doesn't work" {
+  tab = stopped_tab(Point(36, 42), Hinge(Point(0, -4), 12))
+
+  // The knob is at (36, 45), and the cloth there is dragged instead.
+  drag(tab, (36.0, 45.0), (39.0, 45.0))
+  expect has_hinge(tab, "39 38", "90)")
 }
