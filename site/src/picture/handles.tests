@@ -1,4 +1,4 @@
-import test_tabs { BrowserTab, css, open_tab, wait }
+import test_tabs { BoundingBox, BrowserTab, css, open_tab, wait }
 import ../geometry/grid { Point }
 import ../helpers { corners, drag, listed_faults, press_all, solve_by_hints, tab_with, verdict }
 import ../rules/markets { markets }
@@ -163,4 +163,40 @@ test "a knob that's behind the verdict doesn't work" {
   // The knob is at (36, 45), and the cloth there is dragged instead.
   drag(tab, (36.0, 45.0), (39.0, 45.0))
   expect has_hinge(tab, "39 38", "90)")
+}
+
+fn is_within(inner: BoundingBox, outer: BoundingBox) -> Bool {
+  outer.x <= inner.x
+    and inner.x + inner.width <= outer.x + outer.width
+    and outer.y <= inner.y
+    and inner.y + inner.height <= outer.y + outer.height
+}
+
+// The upright hinge takes each of its handles behind the verdict, to its edge, or off the board.
+test "a handle works just when some of it is on the board and clear of the verdict" {
+  set_time_limit(120s)
+  (pivot_y, handle) = each(
+    (6, ".knob:first-of-type"),
+    (7, ".knob:first-of-type"),
+    (36, ".knob:last-of-type"),
+    (39, ".knob:last-of-type"),
+    (42, ".knob:last-of-type"),
+    (43, ".slider"),
+    (45, ".slider"),
+  )
+  tab = stopped_tab(Point(36, pivot_y), Hinge(Point(0, 0), 12))
+  (box, board) = (tab.bounding_box(css(handle)), tab.bounding_box(css("#board")))
+  is_seen = box.overlaps(board) and not is_within(box, tab.bounding_box(css(".notice")))
+
+  // The press is as near its middle as the board allows.
+  y = ((box.y + box.height / 2.0 - board.y) * 48.0 / board.height).clamp(0.1, 47.9)
+  cloth = corners(tab, "#cloth-0 path")
+  drag(tab, (36.0, y), (38.0, y))
+  has_worked = if handle == ".slider" {
+    has_hinge(tab, "38 {pivot_y}", "90)") and corners(tab, "#cloth-0 path") == cloth
+  } else {
+    not has_hinge(tab, "36 {pivot_y}", "90)") and not has_hinge(tab, "38 {pivot_y}", "90)")
+  }
+
+  expect has_worked == is_seen
 }
