@@ -1,4 +1,5 @@
 // The market as it's seen from above, and the pointer on it.
+import page
 import ./game
 import ./geometry/outline { Vector }
 import ./geometry/shape { Shape }
@@ -22,7 +23,9 @@ var tap_start: Vector? = none
 
 fn pixel_of(event: PointerEvent) -> Vector { Vector { x: event.x, y: event.y } }
 
-fn place_of(event: PointerEvent) -> Vector { pixel_of(event).times(F64(market_width) / event.width) }
+fn place_of(event: PointerEvent) -> Vector {
+  pixel_of(event).times(F64(market_width) / event.width)
+}
 
 // Both the drawing and the pointer go by this, so an awning is picked up where it's seen.
 fn is_folded(awning: Size) -> Bool { game.shows_folded or ride.must_fold(awning) }
@@ -51,7 +54,18 @@ task renew_show {
 fn handle_under(event: PointerEvent) -> Grip? {
   if @is_on_show { return none }
   slack = if event.touch { 1.8 } else { 0.9 }
-  gesture.handle_at(game.selected, game.plan[game.selected], place_of(event), slack)
+  gesture.handle_at(game.selected, game.plan[game.selected], place_of(event), slack, is_in_sight)
+}
+
+// Whether a place is on the board and clear of the verdict, which lets presses through.
+fn is_in_sight(place: Vector) -> Bool {
+  board = page.rect("#board") else panic("the board was pressed, but isn't drawn")
+  pixel = Vector { x: board.x, y: board.y }.plus(place.times(board.width / F64(market_width)))
+  covers(board, pixel) and not (page.rect("#notice") is some(notice) and covers(notice, pixel))
+}
+
+fn covers(box: page.Rect, pixel: Vector) -> Bool {
+  box.x <= pixel.x <= box.x + box.width and box.y <= pixel.y <= box.y + box.height
 }
 
 fn is_dragging(event: PointerEvent) -> Bool { game.drag is not none and event.id == @pointer_id }
@@ -59,7 +73,12 @@ fn is_dragging(event: PointerEvent) -> Bool { game.drag is not none and event.id
 fn press(event: PointerEvent) {
   if event.button != 0 or (game.drag is not none and event.id != @pointer_id) { return }
   @pointer_id = event.id
-  @tap_start = if event.touch and @is_on_show and not ride.is_moving { pixel_of(event) } else { none }
+  @tap_start = if event.touch and @is_on_show and not ride.is_moving {
+    pixel_of(event)
+  } else {
+    none
+  }
+
   game.grab(place_of(event), handle_under(event), shapes_as_drawn())
   @is_back_at_work = true
 }
@@ -99,7 +118,9 @@ pub view Board() {
     <Posts market={game.market} scene={game.scene}/>
     <Marks market={game.market} scene={game.scene} faults={game.faults} spotlight={game.spotlight}/>
     <Lampposts market={game.market} scene={game.scene}/>
-    if not @is_on_show { <Handles awning={game.selected} rigging={game.plan[game.selected]}/> }
+    if not @is_on_show {
+      <Handles awning={game.selected} rigging={game.plan[game.selected]}/>
+    }
     if game.drag is some(drag) and drag.grip is :pen(_) { <Stroke from={drag.from} to={drag.to}/> }
   </svg>
 }

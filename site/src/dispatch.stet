@@ -33,7 +33,7 @@ pub view Dispatch() {
 pub view Verdict() {
   <div class="verdict" role="status">
     if ride.outcome is some(outcome) {
-      <div class="notice" class.cleared={outcome == :cleared}>
+      <div id="notice" class="notice" class.cleared={outcome == :cleared}>
         <p>{verdict(outcome)}</p>
         if outcome == :cleared and next_market() is some(next) {
           <button class="primary" on.click={game.open_market(next)}>"Next market"</button>

@@ -9,6 +9,10 @@ import ./rules/rigging { Hinge, Rigging }
 // A hinge has a knob to tilt it by at this distance on each side of its pivot.
 pub const knob_distance = 7.0
 
+// The knobs and the slider stand out this far from the hinge, and the slider runs this far along it.
+pub const handle_radius = 0.85
+pub const slider_reach = 1.3
+
 // Anything shorter is a slip of the hand, and draws no hinge.
 const shortest_stroke = 3.0
 
@@ -23,21 +27,38 @@ pub data Drag { grip: Grip, from: Vector, to: Vector }
 
 pub data Change { awning: Size, rigging: Rigging }
 
-// The handle of this awning's hinge that's within `slack` of a place.
-pub fn handle_at(awning: Size, rigging: Rigging, place: Vector, slack: F64) -> Grip? {
+// The handle of this awning's hinge that's within `slack` of a place, and in sight where it's
+// nearest.
+pub fn handle_at(
+  awning: Size,
+  rigging: Rigging,
+  place: Vector,
+  slack: F64,
+  is_in_sight: fn(Vector) -> Bool,
+) -> Grip? {
   pivot = Vector.of(try rigging.pivot())
   forward = outline.direction((try rigging.hinge).heading)
   for end in [-knob_distance, knob_distance] {
     knob = pivot.plus(forward.times(end))
-    if place.minus(knob).length() <= slack * 1.5 { return :knob(awning, knob) }
+    if place.minus(knob).length() <= slack * 1.5 and is_in_sight(nearest(knob, handle_radius, place)) {
+      return :knob(awning, knob)
+    }
   }
 
   along = place.minus(pivot).dot(forward).clamp(-knob_distance, knob_distance)
-  if place.minus(pivot.plus(forward.times(along))).length() <= slack {
+  on_bar = pivot.plus(forward.times(along))
+  radius = if along.abs() <= slider_reach { handle_radius } else { 0.0 }
+  if place.minus(on_bar).length() <= slack and is_in_sight(nearest(on_bar, radius, place)) {
     :hinge(awning)
   } else {
     none
   }
+}
+
+// The point of a disk that's nearest to a place.
+fn nearest(center: Vector, radius: F64, place: Vector) -> Vector {
+  offset = place.minus(center)
+  if offset.length() <= radius { place } else { center.plus(offset.times(radius / offset.length())) }
 }
 
 // Where awnings overlap, the selected one is picked, and otherwise the one that's drawn on top.

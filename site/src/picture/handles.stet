@@ -1,6 +1,6 @@
 // What the pointer takes hold of.
 import ../geometry/outline { Vector }
-import ../gesture { knob_distance }
+import ../gesture { handle_radius, knob_distance, slider_reach }
 import ../names
 import ../rules/rigging { Rigging }
 
@@ -14,11 +14,17 @@ pub view Handles(awning: Size, rigging: Rigging) {
   >
     <path class="bar" d="M{-knob_distance} 0H{knob_distance}"/>
     <g class="slider">
-      <rect x="-1.3" y="-0.85" width="2.6" height="1.7" rx="0.5"/>
+      <rect
+        x={-slider_reach}
+        y={-handle_radius}
+        width={2.0 * slider_reach}
+        height={2.0 * handle_radius}
+        rx="0.5"
+      />
       <path d="M-0.6 -0.3H0.6M-0.6 0.3H0.6"/>
     </g>
-    <circle class="knob" cx={-knob_distance} r="0.85"/>
-    <circle class="knob" cx={knob_distance} r="0.85"/>
+    <circle class="knob" cx={-knob_distance} r={handle_radius}/>
+    <circle class="knob" cx={knob_distance} r={handle_radius}/>
   </g>
 }
 
