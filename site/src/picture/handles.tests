@@ -1,5 +1,6 @@
 import test_tabs { BoundingBox, BrowserTab, css, open_tab, wait }
 import ../geometry/grid { Point }
+import ../geometry/outline { Vector }
 import ../helpers { corners, drag, listed_faults, press_all, solve_by_hints, tab_with, verdict }
 import ../rules/markets { markets }
 import ../rules/rigging { Hinge, Rigging }
@@ -199,4 +200,32 @@ test "a handle works just when some of it is on the board and clear of the verdi
   }
 
   expect has_worked == is_seen
+}
+
+// Points at a place on the grid, which fails unless it's this element that's on top there.
+fn point_on(tab: BrowserTab, selector: Str, place: Vector) {
+  (box, board) = (tab.bounding_box(css(selector)), tab.bounding_box(css("#board")))
+  pixel = place.times(board.width / 72.0)
+  tab.point_at(css(selector), board.x + pixel.x - box.x, board.y + pixel.y - box.y)
+}
+
+fn expect_whole_post(tab: BrowserTab, color: Str, post: Point) {
+  for (x, y) in [(0.0, 0.0), (0.6, 0.6), (0.6, -0.6), (-0.6, 0.6), (-0.6, -0.6), (0.85, 0.0)] {
+    point_on(tab, ".tint-{color}:has(> .post)", Vector.of(post).plus(Vector { x, y }))
+  }
+}
+
+test "the post that the list says isn't covered shows, and the knob that's over it works" {
+  tab = open_tab("/")
+  tab.click("Elbow Room")
+  solve_by_hints(tab)
+  tab.click("Select the red skirt")
+  press_all(tab, "h e e e e e e e")
+  expect listed_faults(tab) == [
+    "The red skirt is in the train's way.",
+    "The fixed part of the red skirt doesn't cover its post.",
+  ]
+  expect_whole_post(tab, "red", Point(22, 16))
+  drag(tab, (22.5, 15.4), (23.0, 18.0))
+  expect has_hinge(tab, "16 18", "0)")
 }
