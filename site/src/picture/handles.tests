@@ -229,3 +229,38 @@ test "the post that the list says isn't covered shows, and the knob that's over 
   drag(tab, (22.5, 15.4), (23.0, 18.0))
   expect has_hinge(tab, "16 18", "0)")
 }
+
+test "on any post, a handle leaves all of the post in sight, and itself shows and works" {
+  set_time_limit(120s)
+  (color, post) = each(("red", Point(15, 9)), ("blue", Point(34, 36)))
+
+  // Each handle is so far along the level hinge, and shows at so far from the post's middle.
+  (handle, along, shows_at) = each(
+    (".knob:last-of-type", 7, Vector { x: 0.0, y: -1.4 }),
+    (".knob:first-of-type", -7, Vector { x: -1.4, y: 0.0 }),
+    (".knob:last-of-type", 6, Vector { x: 1.7, y: 0.0 }),
+    (".slider", 0, Vector { x: 1.7, y: 0.5 }),
+    (".slider", 1, Vector { x: -1.7, y: 0.5 }),
+    (".handles", 4, Vector { x: 1.7, y: 0.0 }),
+  )
+  pivot = post.minus(Point(along, 0))
+  var plan = markets[0].starting_plan()
+  plan[0] = Rigging { center: pivot, hinge: Hinge(Point(0, 0), 0) }
+  tab = tab_with(markets[0], plan)
+  expect_whole_post(tab, color, post)
+
+  // The marks take no presses, so only their order says that they're under the posts too.
+  expect tab.count(css(".mark")) > 0 and tab.count(css(":has(> .post) ~ .mark")) == 0
+
+  (place, cloth) = (Vector.of(post).plus(shows_at), corners(tab, "#cloth-0 path"))
+  point_on(tab, handle, place)
+  tab.pointer_down()
+  tab.point_at(css("#board"), place.x, place.y + 7.0)
+  tab.pointer_up()
+  expect corners(tab, "#cloth-0 path") == cloth
+  expect if handle.starts_with(".knob") {
+    has_hinge(tab, "{pivot.x} {pivot.y}", if along > 0 { "45)" } else { "135)" })
+  } else {
+    has_hinge(tab, "{pivot.x} {pivot.y + 7}", "0)")
+  }
+}
