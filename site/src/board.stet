@@ -54,7 +54,8 @@ task renew_show {
 fn handle_under(event: PointerEvent) -> Grip? {
   if @is_on_show { return none }
   slack = if event.touch { 1.8 } else { 0.9 }
-  gesture.handle_at(game.selected, game.plan[game.selected], place_of(event), slack, is_in_sight)
+  rigging = game.plan[game.selected]
+  gesture.handle_at(game.market, game.selected, rigging, place_of(event), slack, is_in_sight)
 }
 
 // Whether a place is on the board and clear of the verdict, which lets presses through.
@@ -115,12 +116,12 @@ pub view Board() {
         is_outlined={not game.shows_folded}
       />
     }
-    <Posts market={game.market} scene={game.scene}/>
     <Marks market={game.market} scene={game.scene} faults={game.faults} spotlight={game.spotlight}/>
     <Lampposts market={game.market} scene={game.scene}/>
     if not @is_on_show {
-      <Handles awning={game.selected} rigging={game.plan[game.selected]}/>
+      <Handles market={game.market} awning={game.selected} rigging={game.plan[game.selected]}/>
     }
+    <Posts market={game.market} scene={game.scene}/>
     if game.drag is some(drag) and drag.grip is :pen(_) { <Stroke from={drag.from} to={drag.to}/> }
   </svg>
 }

@@ -27,9 +27,17 @@ pub data Drag { grip: Grip, from: Vector, to: Vector }
 
 pub data Change { awning: Size, rigging: Rigging }
 
+// The posts are drawn over the handles, so a knob or a slider that's at a post grows by this much,
+// and shows on both sides of it.
+pub fn swell(market: Market, handle: Vector) -> F64 {
+  is_at_post = market.awnings.any(awning => Vector.of(awning.post).minus(handle).length() < 1.5)
+  if is_at_post { 0.8 } else { 0.0 }
+}
+
 // The handle of this awning's hinge that's within `slack` of a place, and in sight where it's
 // nearest.
 pub fn handle_at(
+  market: Market,
   awning: Size,
   rigging: Rigging,
   place: Vector,
@@ -40,14 +48,14 @@ pub fn handle_at(
   forward = outline.direction((try rigging.hinge).heading)
   for end in [-knob_distance, knob_distance] {
     knob = pivot.plus(forward.times(end))
-    if place.minus(knob).length() <= slack * 1.5 and is_in_sight(nearest(knob, handle_radius, place)) {
-      return :knob(awning, knob)
-    }
+    extra = swell(market, knob)
+    if place.minus(knob).length() > slack * 1.5 + extra { continue }
+    if is_in_sight(nearest(knob, handle_radius + extra, place)) { return :knob(awning, knob) }
   }
 
   along = place.minus(pivot).dot(forward).clamp(-knob_distance, knob_distance)
   on_bar = pivot.plus(forward.times(along))
-  radius = if along.abs() <= slider_reach { handle_radius } else { 0.0 }
+  radius = if along.abs() <= slider_reach + swell(market, pivot) { handle_radius } else { 0.0 }
   if place.minus(on_bar).length() <= slack and is_in_sight(nearest(on_bar, radius, place)) {
     :hinge(awning)
   } else {

@@ -64,7 +64,7 @@ view Cloth(index: Size, shape: Shape) {
   <path class="hem" d={outline.hem(shape)}/>
 }
 
-// A post's cap shows through the cloth, so that it's clear whose it is.
+// A post's cap shows through the cloth, the marks and the handles, so that it's clear whose it is.
 pub view Posts(market: Market, scene: Scene) {
   for i, awning in market.awnings key i {
     <g class="tint-{names.color_of(i).name}">

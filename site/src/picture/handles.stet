@@ -1,12 +1,14 @@
 // What the pointer takes hold of.
 import ../geometry/outline { Vector }
-import ../gesture { handle_radius, knob_distance, slider_reach }
+import ../gesture { handle_radius, knob_distance, slider_reach, swell }
 import ../names
+import ../rules/market { Market }
 import ../rules/rigging { Rigging }
 
-pub view Handles(awning: Size, rigging: Rigging) {
+pub view Handles(market: Market, awning: Size, rigging: Rigging) {
   hinge = rigging.hinge else return
-  pivot = rigging.pivot() else return
+  pivot = Vector.of(rigging.pivot() else return)
+  reach = slider_reach + swell(market, pivot)
 
   <g
     class="handles tint-{names.color_of(awning).name}"
@@ -15,16 +17,18 @@ pub view Handles(awning: Size, rigging: Rigging) {
     <path class="bar" d="M{-knob_distance} 0H{knob_distance}"/>
     <g class="slider">
       <rect
-        x={-slider_reach}
+        x={-reach}
         y={-handle_radius}
-        width={2.0 * slider_reach}
+        width={2.0 * reach}
         height={2.0 * handle_radius}
         rx="0.5"
       />
       <path d="M-0.6 -0.3H0.6M-0.6 0.3H0.6"/>
     </g>
-    <circle class="knob" cx={-knob_distance} r={handle_radius}/>
-    <circle class="knob" cx={knob_distance} r={handle_radius}/>
+    for i, end in [-knob_distance, knob_distance] key i {
+      knob = pivot.plus(outline.direction(hinge.heading).times(end))
+      <circle class="knob" cx={end} r={handle_radius + swell(market, knob)}/>
+    }
   </g>
 }
 

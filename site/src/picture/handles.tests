@@ -241,7 +241,7 @@ test "on any post, a handle leaves all of the post in sight, and itself shows an
     (".knob:last-of-type", 6, Vector { x: 1.7, y: 0.0 }),
     (".slider", 0, Vector { x: 1.7, y: 0.5 }),
     (".slider", 1, Vector { x: -1.7, y: 0.5 }),
-    (".handles", 4, Vector { x: 1.7, y: 0.0 }),
+    (".handles", 4, Vector { x: -1.7, y: 0.0 }),
   )
   pivot = post.minus(Point(along, 0))
   var plan = markets[0].starting_plan()

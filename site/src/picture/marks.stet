@@ -4,6 +4,9 @@ import ../rules/inspection { Fault }
 import ../rules/market { Market }
 import ../rules/scene { Scene }
 
+// A ring is too large to be hidden by a post, or by a knob that's at one.
+const least_ring = 2.1
+
 pub view Marks(market: Market, scene: Scene, faults: Set<Fault>, spotlight: Fault?) {
   <defs>
     <pattern
@@ -39,14 +42,14 @@ pub view Marks(market: Market, scene: Scene, faults: Set<Fault>, spotlight: Faul
         }
         :off_post(awning) => {
           post = market.awnings[awning].post
-          <circle class="stray" cx={post.x} cy={post.y} r="1.7"/>
+          <circle class="stray" cx={post.x} cy={post.y} r={least_ring}/>
         }
         :unhinged(_) => <path class="whole" d={outline.path(ground)}/>
         :on_track(_) | :on_lamppost(_, _) | :clash(_, _) => {
           <path class="collision" fill="url(#hazard)" d={outline.path(ground)}/>
           // A ring finds even a sliver that's too thin to see.
           if outline.extent(ground) is some((middle, radius)) and radius < 2.2 {
-            <circle class="stray" cx={middle.x} cy={middle.y} r={radius + 0.9}/>
+            <circle class="stray" cx={middle.x} cy={middle.y} r={max(radius + 0.9, least_ring)}/>
           }
         }
       }
