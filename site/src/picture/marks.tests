@@ -1,10 +1,14 @@
+import test_tabs { css, open_tab }
+import ../names { Color }
+
 // A test can't read the screen's pixels, so the colors come from the style sheets.
 const page_styles: Str = embed "../../style.css"
+const awning_styles: Str = embed "awnings.css"
 const mark_styles: Str = embed "marks.css"
 
 // The red, green and blue of the first color in a selector's rule.
 fn color_of(styles: Str, selector: Str) -> List<F64> {
-  rule = styles.cut_text("\n{selector} \{").1 else panic("there's no such rule")
+  rule = styles.cut_text("{selector} \{").1 else panic("there's no such rule")
   digits = rule.cut('#').1 else panic("the rule has no color")
   [0, 2, 4].map(at => F64(digits[at..at + 2].parse_digits(16) else panic("that's no color")))
 }
@@ -16,4 +20,23 @@ fn are_unlike(first: [F64], second: [F64]) -> Bool {
 
 test "a collision isn't the color of the red awning" {
   expect are_unlike(color_of(mark_styles, ".hazard-ground"), color_of(page_styles, ".tint-red"))
+}
+
+test "a collision is drawn in checks, and in no color of any awning's stripes" with test_tabs {
+  tab = open_tab("/")
+  expect tab.attribute(css(".collision"), "fill") == "url(#hazard)"
+  stripes = Color.all.map(color => color_of(page_styles, ".tint-{color.name}"))
+    + [color_of(awning_styles, ".cream")]
+
+  // The pattern is a ground with shapes on it. One that ran right across it would make a stripe.
+  parts = tab.count(css("#hazard > *"))
+  expect parts > 1
+  for number in 1..=parts {
+    part = css("#hazard > :nth-child({number})")
+    color = color_of(mark_styles, ".{tab.attribute(part, "class") else ""}")
+    expect stripes.all(stripe => are_unlike(color, stripe))
+    for side in ["width", "height"] {
+      expect (tab.attribute(part, side) == tab.attribute(css("#hazard"), side)) == (number == 1)
+    }
+  }
 }
