@@ -15,7 +15,7 @@ It's a web page of HTML and SVG, written in Stet. Stet's pages are experimental,
 - Draw a hinge by dragging across an awning, starting on the ground, or starting anywhere with the Hinge tool. Slide it by its middle, and tilt it by a knob. A dashed outline shows where the flap will land. A stroke goes to the awning that it crosses most, and in a tie to the selected one. A hinge is always drawn on the open cloth, even where the flap is folded away.
 - A handle works just when you can see it, so not while it's off the board or behind the verdict. The knobs, the slider and the bar go while the train runs and once it has cleared the market, and a press then acts as if they weren't there. After a clear, a click or a tap on the board brings them back, and leaves the plan and the verdict as they were. That tap may wobble by up to 8 pixels.
 - No handle hides a post. A knob or a slider that's at one grows, and shows round it.
-- The list beside the board says what's still wrong. Point at a line, or reach it with Tab, to find it on the board.
+- The list beside the board says what's still wrong. Point at a line, or reach it with Tab, to find it on the board. A collision is marked in black and yellow checks.
 - A market is cleared when the train gets through with nothing on the list. It stays cleared, whatever then becomes of its plan.
 
 The toolbar and the keys can do everything that the pointer can, and "How to play" lists the keys. Hint gives away one step. Your plans and the markets you've cleared are kept in the browser, where the list of cleared markets is taken on trust. Undo doesn't outlast a reload or a change of market.

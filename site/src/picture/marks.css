@@ -7,9 +7,10 @@
 .rays { fill: none; stroke: #ef8f00; stroke-width: 0.3; stroke-dasharray: 0.2 0.365 }
 .disk { fill: #f7a600 }
 
-.hazard-ground { fill: #ff3348; fill-opacity: 0.55 }
-.hazard-line { fill: #a3001a }
-.collision { stroke: #d1001f; stroke-width: 0.12; stroke-linejoin: round; paint-order: stroke }
+/* The yellow is sheer, so that a basket shows between the checks. */
+.hazard-ground { fill: #fff200; fill-opacity: 0.52 }
+.hazard-check { fill: #141210 }
+.collision { stroke: #141210; stroke-width: 0.12; stroke-linejoin: round; paint-order: stroke }
 .stray { fill: none; stroke: #d1001f; stroke-width: 0.3 }
 
 .whole { fill: #fff; opacity: 0 }

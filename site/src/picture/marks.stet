@@ -9,15 +9,16 @@ const least_ring = 2.1
 
 pub view Marks(market: Market, scene: Scene, faults: Set<Fault>, spotlight: Fault?) {
   <defs>
+    // These are checks, since any stripes would look like cloth.
     <pattern
       id="hazard"
-      width="0.8"
-      height="0.8"
+      width="1.1"
+      height="1.1"
       patternUnits="userSpaceOnUse"
       patternTransform="rotate(45)"
     >
-      <rect class="hazard-ground" width="0.8" height="0.8"/>
-      <rect class="hazard-line" width="0.28" height="0.8"/>
+      <rect class="hazard-ground" width="1.1" height="1.1"/>
+      <rect class="hazard-check" width="0.55" height="0.55"/>
     </pattern>
   </defs>
   for fault in faults key fault {
