@@ -1,5 +1,5 @@
-import test_tabs { css, open_tab }
-import ./helpers { corners, listed_faults, press_all, solve_by_hints }
+import test_tabs { BoundingBox, BrowserTab, css, open_blank_tab, open_tab }
+import ./helpers { corners, is_within, listed_faults, press_all, solve_by_hints }
 
 with test_tabs
 
@@ -98,6 +98,38 @@ test "the page fits a phone" {
   tab.resize(360, 740)
   tab.click("Rush Hour")
   expect not tab.overflows_horizontally(css("html"))
+}
+
+// A touch screen has larger buttons.
+fn rush_hour_on(width: Int, height: Int, has_touch: Bool) -> BrowserTab {
+  tab = open_blank_tab()
+  if has_touch { tab.add_touch_screen() }
+  tab.resize(width, height)
+  tab.visit("/")
+  tab.click("Rush Hour")
+  tab
+}
+
+fn window_of(width: Int, height: Int) -> BoundingBox {
+  BoundingBox { x: 0.0, y: 0.0, width: F64(width), height: F64(height) }
+}
+
+fn expect_all_in_sight(tab: BrowserTab, window: BoundingBox) {
+  board = tab.bounding_box(css("#board"))
+  expect board.height >= 240.0 and board.width.is_near(1.5 * board.height, 0.1)
+
+  // There are six awnings, two tools, six to turn and nudge, Undo, Redo, Folded and Send the train.
+  controls = tab.bounding_boxes(css(".toolbar :is(button, label), .send"))
+  expect controls.size == 18
+  boxes = controls + [board]
+  for i, box in boxes {
+    expect is_within(box, window) and not boxes[..i].any(other => other.overlaps(box))
+  }
+}
+
+test "a phone held sideways shows the whole board, the toolbar and Send the train" {
+  (width, height) = each((844, 390), (667, 375), (932, 430))
+  expect_all_in_sight(rush_hour_on(width, height, each(true, false)), window_of(width, height))
 }
 
 test "random clicks and keys never break the page" {

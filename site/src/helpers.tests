@@ -1,5 +1,5 @@
 import json { Json }
-import test_tabs { BrowserTab, css, open_tab }
+import test_tabs { BoundingBox, BrowserTab, css, open_tab }
 import ./rules/market { Market }
 import ./rules/rigging { Rigging }
 
@@ -54,3 +54,10 @@ pub fn tab_with(market: Market, plan: List<Rigging>) -> BrowserTab {
 }
 
 pub fn verdict(tab: BrowserTab) -> List<Text> { tab.texts(css(".verdict p")) }
+
+pub fn is_within(inner: BoundingBox, outer: BoundingBox) -> Bool {
+  outer.x <= inner.x
+    and inner.x + inner.width <= outer.x + outer.width
+    and outer.y <= inner.y
+    and inner.y + inner.height <= outer.y + outer.height
+}

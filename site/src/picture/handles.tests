@@ -1,7 +1,7 @@
-import test_tabs { BoundingBox, BrowserTab, css, open_tab, wait }
+import test_tabs { BrowserTab, css, open_tab, wait }
 import ../geometry/grid { Point }
 import ../geometry/outline { Vector }
-import ../helpers { corners, drag, listed_faults, press_all, solve_by_hints, tab_with, verdict }
+import ../helpers { corners, drag, is_within, listed_faults, press_all, solve_by_hints, tab_with, verdict }
 import ../rules/markets { markets }
 import ../rules/rigging { Hinge, Rigging }
 
@@ -164,13 +164,6 @@ test "a knob that's behind the verdict doesn't work" {
   // The knob is at (36, 45), and the cloth there is dragged instead.
   drag(tab, (36.0, 45.0), (39.0, 45.0))
   expect has_hinge(tab, "39 38", "90)")
-}
-
-fn is_within(inner: BoundingBox, outer: BoundingBox) -> Bool {
-  outer.x <= inner.x
-    and inner.x + inner.width <= outer.x + outer.width
-    and outer.y <= inner.y
-    and inner.y + inner.height <= outer.y + outer.height
 }
 
 // The upright hinge takes each of its handles behind the verdict, to its edge, or off the board.
