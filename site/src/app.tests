@@ -1,4 +1,4 @@
-import test_tabs { BoundingBox, BrowserTab, css, open_blank_tab, open_tab }
+import test_tabs { BoundingBox, BrowserTab, css, open_blank_tab, open_tab, wait }
 import ./helpers { corners, is_within, listed_faults, press_all, solve_by_hints }
 
 with test_tabs
@@ -130,6 +130,79 @@ fn expect_all_in_sight(tab: BrowserTab, window: BoundingBox) {
 test "a phone held sideways shows the whole board, the toolbar and Send the train" {
   (width, height) = each((844, 390), (667, 375), (932, 430))
   expect_all_in_sight(rush_hour_on(width, height, each(true, false)), window_of(width, height))
+}
+
+test "at every sideways size it all stays in sight and apart, whatever the page has to say" {
+  set_time_limit(120s)
+  tab = rush_hour_on(667, 375, each(true, false))
+
+  // A clear has the largest verdict.
+  for is_cleared in [false, true] {
+    if is_cleared {
+      solve_by_hints(tab)
+      press_all(tab, "h t t")
+      wait(1s)
+    }
+
+    for width in [667, 736, 812, 896, 897, 932] {
+      for height in [375, 402, 430] {
+        tab.resize(width, height)
+        window = window_of(width, height)
+        expect_all_in_sight(tab, window)
+        expect is_within(tab.bounding_box(css(".page")), window)
+        boxes = tab.bounding_boxes(
+          css(
+            "header button, #board, .toolbar, .guidance, .dispatch button, .findings-pane, .notice"
+          )
+        )
+        for i, box in boxes {
+          expect is_within(box, window) and not boxes[..i].any(other => other.overlaps(box))
+        }
+      }
+    }
+  }
+}
+
+// Swipes up on a pane, and returns whether that brings the whole of its last line into sight.
+fn swipes_to(tab: BrowserTab, pane: Str, line: Str) -> Bool {
+  box = tab.bounding_box(css(pane))
+  for _ in 0..6 {
+    tab.finger_down(css(pane), 20.0, box.height - 5.0)
+    tab.finger_move(css(pane), 20.0, -150.0)
+    tab.finger_up()
+  }
+
+  last = tab.bounding_box(line)
+  box.y < last.y + last.height <= box.y + box.height + 1.0
+}
+
+test "sideways, the list and the tip scroll by themselves, and the other buttons work" {
+  set_time_limit(120s)
+  (width, height) = each((667, 375), (844, 390), (932, 430))
+  tab = rush_hour_on(width, height, true)
+  expect swipes_to(tab, ".findings-pane", "The teal boot needs a hinge across it.")
+  tab.tap("The teal boot needs a hinge across it.")
+  expect tab.count(css(".lit")) == 1
+  tab.tap("Hint")
+  tab.tap("Start over")
+  expect tab.is_enabled("Undo") and tab.is_disabled("Start over")
+  expect_all_in_sight(tab, window_of(width, height))
+
+  // First Train has the longest tip.
+  tab.tap("First Train")
+  expect swipes_to(tab, ".briefing", css(".briefing p"))
+  tab.finger_down(css("#board"), 60.0, 6.0)
+  tab.finger_move(css("#board"), 59.0, 12.0)
+  tab.finger_up()
+  expect corners(tab, ".tint-green .fixed .cloth") == ["51 12", "59 26", "59 6", "67 12"]
+}
+
+test "upright phones and desktops have the toolbar under the board, and the title in sight" {
+  (width, height, board_width) = each((390, 844, 370.8), (1280, 800, 900.0), (1280, 430, 612.0))
+  tab = rush_hour_on(width, height, false)
+  (board, toolbar) = (tab.bounding_box(css("#board")), tab.bounding_box(css(".toolbar")))
+  expect board.width.is_near(board_width, 0.1) and toolbar.y > board.y + board.height
+  expect tab.bounding_box(css("h1")).width > 100.0
 }
 
 test "random clicks and keys never break the page" {
