@@ -18,6 +18,8 @@ It's a web page of HTML and SVG, written in Stet. Stet's pages are experimental,
 - The list beside the board says what's still wrong. Point at a line, or reach it with Tab, to find it on the board. A collision is marked in black and yellow checks.
 - A market is cleared when the train gets through with nothing on the list. It stays cleared, whatever then becomes of its plan.
 
+On a phone held sideways, which is any window up to 1000 by 480 that's wider than it's high, the controls stand beside the board. Only the list and the tip scroll there, and the verdict takes the tip's place.
+
 The toolbar and the keys can do everything that the pointer can, and "How to play" lists the keys. Hint gives away one step. Your plans and the markets you've cleared are kept in the browser, where the list of cleared markets is taken on trust. Undo doesn't outlast a reload or a change of market.
 
 ## The rules

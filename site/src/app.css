@@ -51,3 +51,41 @@ main {
   .stage { margin-bottom: 0.75rem }
   .findings-pane { contain: none; min-height: 22rem }
 }
+
+/* On a phone held sideways, the controls stand beside the board, and only the tip and the list
+   scroll. toolbar.css, dispatch.css and help.css have the same query. */
+@media (orientation: landscape) and (max-width: 1000px) and (max-height: 480px) {
+  .page {
+    --board-height: min(100dvh - 96px, (100vw - 300px) / 1.5);
+    display: grid;
+    grid-template:
+      "header toolbar" 46px
+      "board toolbar" auto
+      "board train" auto
+      "board guidance" auto
+      "board report" minmax(0, 1fr)
+      "briefing report" calc(100dvh - 50px - var(--board-height))
+      / calc(var(--board-height) * 1.5) minmax(0, 1fr);
+    column-gap: 8px;
+    height: 100dvh;
+    padding: 0 8px 4px;
+  }
+
+  .page::before { width: 200%; scale: 0.5; transform-origin: 0 0 }
+  main, .stage { display: contents }
+
+  header { grid-area: header; flex-flow: row-reverse; gap: 0; padding: 8px 0 2px 4px; justify-content: space-between }
+  h1 { position: absolute; clip-path: inset(50%); width: 1px; height: 1px; overflow: hidden }
+  .extras :global(> button) { width: 36px; min-width: 0; height: 36px; min-height: 0; padding: 0 }
+  nav { gap: 4px; min-width: 0 }
+  .station { flex: 0 1 auto; width: 28px; min-width: 0; height: 28px }
+  .station[aria-current="true"] { box-shadow: 0 0 0 1px var(--paper), 0 0 0 3px var(--primary) }
+
+  .frame { grid-area: board }
+  .briefing { grid-area: briefing; margin: 4px 0 0; overflow-y: auto; line-height: 1.2 }
+  .briefing h2 { display: inline; margin-inline-end: 0.4rem; font-size: 0.95rem }
+  .briefing p { display: inline; font-size: 0.8rem; line-height: inherit }
+  .page:has(:global(#notice)) .briefing { visibility: hidden }
+  .dispatch-pane { margin: 4px 0 }
+  .findings-pane { contain: size; min-height: 0; padding: 0.4rem 0.5rem }
+}

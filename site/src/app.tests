@@ -150,6 +150,7 @@ test "at every sideways size it all stays in sight and apart, whatever the page 
         window = window_of(width, height)
         expect_all_in_sight(tab, window)
         expect is_within(tab.bounding_box(css(".page")), window)
+        expect not tab.overflows_horizontally(css("html"))
         boxes = tab.bounding_boxes(
           css(
             "header button, #board, .toolbar, .guidance, .dispatch button, .findings-pane, .notice"
@@ -161,6 +162,13 @@ test "at every sideways size it all stays in sight and apart, whatever the page 
       }
     }
   }
+}
+
+test "with a browser's bars taking some of a sideways screen, every button is still in sight" {
+  (width, height) = each((568, 320), (750, 292))
+  tab = rush_hour_on(width, height, true)
+  boxes = tab.bounding_boxes(css("header button, #board, .toolbar, .dispatch button"))
+  expect boxes.all(box => is_within(box, window_of(width, height)))
 }
 
 // Swipes up on a pane, and returns whether that brings the whole of its last line into sight.

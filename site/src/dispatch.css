@@ -14,3 +14,14 @@
 @media (prefers-reduced-motion: reduce) {
   .notice { animation: none }
 }
+
+/* Sideways, the board is too small to share, so the verdict goes under it, in place of the tip. */
+@media (orientation: landscape) and (max-width: 1000px) and (max-height: 480px) {
+  .dispatch { grid-template-columns: 1fr auto auto; gap: 4px }
+  .dispatch button { grid-column: auto; height: 40px; min-height: 0; padding-inline: 0.5rem; font-size: 0.875rem }
+  .dispatch button:not(.send) :global(svg) { display: none }
+  .verdict { inset: calc(100% + 3px) 0 auto; justify-items: stretch }
+  .notice { justify-content: space-between; gap: 0.5rem; min-height: 44px; padding: 2px 2px 2px 0.5rem; box-shadow: none; animation: none }
+  .notice p { font-size: 0.85rem; line-height: 1.15 }
+  .notice button { height: 36px; min-height: 0 }
+}

@@ -17,3 +17,17 @@
   .swatch { width: 1.9rem; min-width: 0 }
   .guidance { min-height: 2lh }
 }
+
+@media (orientation: landscape) and (max-width: 1000px) and (max-height: 480px) {
+  .toolbar { grid-area: toolbar; gap: 4px; padding-top: 12px }
+  .toolbar button { height: 36px; min-height: 0 }
+  .toolbar .segmented button { height: 32px }
+  .cluster { flex: auto }
+  .cluster button { flex: auto; width: 32px; min-width: 0 }
+
+  /* The switch moves up beside the tools, which saves a row on the narrowest screens. */
+  .segmented ~ .cluster { order: 1 }
+  .fold { min-height: 36px }
+
+  .guidance { grid-area: guidance; margin-bottom: 4px; font-size: 0.75rem; line-height: 1.25 }
+}
