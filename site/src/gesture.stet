@@ -9,7 +9,7 @@ import ./rules/rigging { Hinge, Rigging }
 // A hinge has a knob to tilt it by at this distance on each side of its pivot.
 pub const knob_distance = 7.0
 
-// The knobs and the slider stand out this far from the hinge, and the slider runs this far along it.
+// How far the knobs and the slider stand out from the hinge, and the slider runs along it.
 pub const handle_radius = 0.85
 pub const slider_reach = 1.3
 
@@ -66,7 +66,11 @@ pub fn handle_at(
 // The point of a disk that's nearest to a place.
 fn nearest(center: Vector, radius: F64, place: Vector) -> Vector {
   offset = place.minus(center)
-  if offset.length() <= radius { place } else { center.plus(offset.times(radius / offset.length())) }
+  if offset.length() <= radius {
+    place
+  } else {
+    center.plus(offset.times(radius / offset.length()))
+  }
 }
 
 // Where awnings overlap, the selected one is picked, and otherwise the one that's drawn on top.

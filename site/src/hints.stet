@@ -12,11 +12,12 @@ pub fn next_hint(market: Market, plan: [Rigging], selected: Size) -> Change? {
   // A hint is one step: the solution's place and turn with no hinge, or else just its hinge.
   claim if result is some(hint) {
     (before, goal) = (plan[hint.awning], market.awnings[hint.awning].solution)
-    hint.rigging == if before.center == goal.center and before.turns == goal.turns {
-      goal
-    } else {
-      Rigging { center: goal.center, turns: goal.turns }
-    }
+    hint.rigging
+      == if before.center == goal.center and before.turns == goal.turns {
+        goal
+      } else {
+        Rigging { center: goal.center, turns: goal.turns }
+      }
   }
 
   solution = market.solution()

@@ -1,7 +1,9 @@
 import test_tabs { BrowserTab, css, open_tab, wait }
 import ../geometry/grid { Point }
 import ../geometry/outline { Vector }
-import ../helpers { corners, drag, is_within, listed_faults, press_all, solve_by_hints, tab_with, verdict }
+import ../helpers {
+  corners, drag, is_within, listed_faults, press_all, solve_by_hints, tab_with, verdict,
+}
 import ../rules/markets { markets }
 import ../rules/rigging { Hinge, Rigging }
 
