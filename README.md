@@ -1,6 +1,6 @@
 # Awnings and the Train
 
-A puzzle in eight markets, each with a railway running straight through it. Hang the awnings so that they shade every basket, and draw one hinge across each so that it folds clear. Then send the train, and watch the market fold and reopen in a ripple.
+A puzzle in eight markets and a branch line of thousands more, each with a railway running straight through it. Hang the awnings so that they shade every basket, and draw one hinge across each so that it folds clear. Then send the train, and watch the market fold and reopen in a ripple.
 
 It's a web page of HTML and SVG, written in Stet. Stet's pages are experimental, and this one has been tried only in Chromium.
 
@@ -13,14 +13,32 @@ It's a web page of HTML and SVG, written in Stet. Stet's pages are experimental,
 
 - Drag an awning to move it, and press R to turn it. A basket's rim has the color of the awning that it's meant for.
 - Draw a hinge by dragging across an awning, starting on the ground, or starting anywhere with the Hinge tool. Slide it by its middle, and tilt it by a knob. A dashed outline shows where the flap will land, and stays while a stopped train keeps the flap folded. A stroke goes to the awning that it crosses most, and in a tie to the selected one. A hinge is always drawn on the open cloth, even where the flap is folded away.
-- A handle works just when you can see it, so not while it's off the board or behind the verdict. The knobs, the slider and the bar go while the train runs and once it has cleared the market, and a press then acts as if they weren't there. After a clear, a click or a tap on the board brings them back, and leaves the plan and the verdict as they were. That tap may wobble by up to 8 pixels.
+- A handle works just when you can see it, so not while it's off the board or behind the verdict. The knobs, the slider and the bar go while the train runs and once it has cleared the market, and a press then acts as if they weren't there. After a clear, a click or a tap on the board brings them back, and leaves the plan and the verdict as they were. That tap may wobble by up to 8 pixels. Until then, the line under the toolbar says to click or tap.
 - No handle hides a post. A knob or a slider that's at one grows, and shows round it.
 - The list beside the board says what's still wrong. Point at a line, or reach it with Tab, to find it on the board. A collision is marked in black and yellow checks.
 - A market is cleared when the train gets through with nothing on the list. It stays cleared, whatever then becomes of its plan.
 
-On a phone held sideways, which is any window up to 1000 by 480 that's wider than it's high, the controls stand beside the board. Only the list and the tip scroll there, and the verdict takes the tip's place.
+On a phone held sideways, which is any window up to 1000 by 480 that's wider than it's high, the controls stand beside the board. Only the list and the tip scroll there, and the verdict takes the tip's place. It does that on an upright phone too, which is any window up to 896 wide that's at least as high as it's wide.
 
 The toolbar and the keys can do everything that the pointer can, and "How to play" lists the keys. Hint gives away one step. Your plans and the markets you've cleared are kept in the browser, where the list of cleared markets is taken on trust. Undo doesn't outlast a reload or a change of market.
+
+## The Branch line
+
+The ninth stop has markets numbered from 1 to 9999 in each of three sizes. Quiet has three awnings, Busy four and Packed six. They play as the eight do, each with its own saved plan. A size and a number give the same market to everyone, in this version and in later ones.
+
+- The number that's suggested is the lowest of that size that you haven't cleared, or 1 once you've cleared them all. A number that you've typed stays when you change the size. It has to be all digits, though it may have leading zeros, and spaces round it.
+- While a numbered market is open, the address ends like `?market=busy-4217`, and Copy link copies it. A link opens its market, which is then the one that you played last. Capitals and leading zeros don't matter. Any other `?market` opens your last market, and "There's no such market." shows until you choose one.
+- Each size has a tally of the markets that you've cleared, and of those that had no hint before their first clear. Nothing takes a hint back, and a later hint doesn't count.
+- Next market opens the next uncleared number of that size, going round from 9999 to 1. It isn't offered if there's none left. The verdict for clearing all eight belongs to those eight alone.
+
+Every numbered market is like this. A hinge *works* if it leaves its awning, hung where Hint hangs it and taken alone, with no collision or rigging fault.
+
+- It can be cleared, and Hint leads there.
+- No cloth appears twice. Each awning has at least two baskets of its color, with 18 at most in all.
+- Baskets, posts and lampposts are wholly on the board, and don't overlap. Posts and lampposts are off the track.
+- Each awning starts with no hinge, and neither placed nor turned as Hint would have it. As hinted, it overhangs the track when open, and stays on the board, open or folded.
+- In Busy at least one awning, and in Packed at least two, have no working hinge parallel to the track. In Packed, some two awnings have working hinges that fold them into each other.
+- Any hundred in a row of one size all differ, use all nine cloths, and include level and slanting tracks.
 
 ## The rules
 
