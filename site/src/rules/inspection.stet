@@ -93,7 +93,7 @@ pub fn evidence(scene: Scene, fault: Fault) -> Shape {
 }
 
 // Fixed parts hang at different heights and may overlap, but a flap needs clear air to land in.
-fn flaps_in_the_way(a: Canopy, b: Canopy) -> Shape {
+pub fn flaps_in_the_way(a: Canopy, b: Canopy) -> Shape {
   a.folded_flap.intersection(b.folded()).union(b.folded_flap.intersection(a.fixed))
 }
 

@@ -1,0 +1,154 @@
+// A market that's being laid out, one stall at a time, solution first.
+import random { Rng }
+import ../geometry/grid { Point }
+import ../geometry/heading
+import ../geometry/shape { Shape }
+import ../geometry/side { Side }
+import ../rules/canopy { Canopy }
+import ../rules/cloth { Cloth }
+import ../rules/inspection { flaps_in_the_way }
+import ../rules/market { Awning, Track, basket_width, lamppost_width, post_width }
+import ../rules/rigging { Hinge, Rigging, market_height, market_width, reach }
+import ./sites { Site }
+
+// Where a stall is wanted, and what it's to be like. `bank` is -1 above the track and 1 below it.
+pub data Pitch { x: Int, bank: Int, cloth: Cloth, most_baskets: Int }
+
+// `canopies` are the awnings as the solution has them.
+pub data Draft {
+  track: Track,
+  awnings: List<Awning> = [],
+  canopies: List<Canopy> = [],
+  baskets: List<Site> = [],
+  lampposts: List<Site> = [],
+}
+
+// Makes one try at a stall, and returns the draft with that in it.
+pub fn Draft.with_stall(self, pitch: Pitch, edit rng: Rng) -> Draft? {
+  solution = try @rigging_at(pitch, edit rng)
+  open = pitch.cloth.spread(solution.center, solution.turns)
+  if not is_on_board(open) or @baskets.any(basket => holds_middle(open, basket)) { return none }
+  far_out = Point(solution.center.x, solution.center.y + 100 * pitch.bank)
+  canopy = Canopy(open, solution.fixed_side(far_out))
+  if not @has_room_for(canopy) { return none }
+
+  post = try rng.choice(sites.around(solution.center, reach, post_width)
+    .filter(site => { site.is_under(canopy.fixed) and @is_free(site) }))
+
+  start = starting_rigging(pitch.cloth, post.center, solution, edit rng)
+  if start.center == solution.center { return none }
+  var draft = copy self
+  draft.awnings.push(Awning { cloth: pitch.cloth, post: post.center, start, solution })
+  draft.baskets += try draft.baskets_under(
+    canopy.open,
+    solution.center,
+    pitch.most_baskets,
+    edit rng,
+  )
+  draft.canopies.push(canopy)
+  draft
+}
+
+// A center near the track's edge, and a hinge a little beyond that edge.
+fn Draft.rigging_at(self, pitch: Pitch, edit rng: Rng) -> Rigging? {
+  step = heading.step(@track.heading)
+  x = pitch.x + rng.between(-4, 4)
+  middle = @track.through.y + (x - @track.through.x) * step.y / step.x
+  y = middle + pitch.bank * rng.between(2, 10)
+  hinge_y = middle + pitch.bank * rng.between(5, 9)
+  slant = heading.tilted(@track.heading, rng.between(-2, 2))
+  Rigging { center: Point(x, y), turns: rng.below(4), hinge: Hinge(Point(0, hinge_y - y), slant) }
+}
+
+fn Draft.has_room_for(self, canopy: Canopy) -> Bool {
+  @folds_clear(canopy)
+    and is_on_board(canopy.folded_flap)
+    and @lampposts.all(lamppost => lamppost.is_clear_of(canopy.open))
+    and @canopies.all(other => flaps_in_the_way(canopy, other).is_empty())
+}
+
+// Whether it folds, and then misses the track and the lampposts.
+fn Draft.folds_clear(self, canopy: Canopy) -> Bool {
+  folded = canopy.folded()
+  canopy.is_hinged()
+    and @lampposts.all(lamppost => lamppost.is_clear_of(folded))
+    and folded.intersection(@track.ground()).is_empty()
+}
+
+fn Draft.is_free(self, site: Site) -> Bool {
+  @baskets.all(basket => site.is_apart_from(basket))
+    and @lampposts.all(lamppost => site.is_apart_from(lamppost))
+    and @awnings.all(awning => site.is_apart_from(post_of(awning)))
+}
+
+// The first basket is on the track, so the awning has to overhang it. The others are spread out, so
+// that there are few ways to shade them all. None is mostly under another awning.
+fn Draft.baskets_under(self, open: Shape, center: Point, most: Int, edit rng: Rng) -> List<Site>? {
+  var left = sites.around(center, reach, basket_width).filter(site => {
+    site.is_under(open)
+      and not 1 < @squared_distance_from_track(site.center) < 30
+      and @is_free(site)
+      and not @canopies.any(other => holds_middle(other.open, site))
+  })
+
+  rng.shuffle(edit left)
+  first = try left.min_by(site => @squared_distance_from_track(site.center))
+  if @squared_distance_from_track(first.center) > 42 { return none }
+  var chosen: List<Site> = [first]
+  while chosen.size < most {
+    left.retain(site => chosen.all(other => site.is_apart_from(other)))
+    chosen.push(left.max_by(site => chosen.sum(other => steps_between(site, other))) else break)
+  }
+
+  if chosen.size < 2 { none } else { chosen }
+}
+
+// This is from the middle line, and is rounded up. The rails are about 3 steps from that line.
+fn Draft.squared_distance_from_track(self, point: Point) -> Int {
+  (step, offset) = (heading.step(@track.heading), point.minus(@track.through))
+  (step.x * offset.y - step.y * offset.x).pow(2).ceil_div(step.x * step.x + step.y * step.y)
+}
+
+// Tries to stand a lamppost near where a flap lands, to narrow the choice of hinges.
+pub fn Draft.light(edit self, awning: Size, edit rng: Rng) {
+  flap = @canopies[awning].folded_flap
+  near = @lamppost_sites(awning).filter(site => not Site { ..site, width: 7 }.is_clear_of(flap))
+  if rng.choice(near) is some(site) { @lampposts.push(site) }
+}
+
+// A lamppost is half a step clear of the track and of the solution, open or folded.
+fn Draft.lamppost_sites(self, awning: Size) -> List<Site> {
+  var taken = @track.ground()
+  for canopy in @canopies { taken = taken.union(canopy.open).union(canopy.folded_flap) }
+  sites.around(@awnings[awning].post, 14, lamppost_width).filter(site => {
+    Site { ..site, width: lamppost_width + 1 }.is_clear_of(taken) and @is_free(site)
+  })
+}
+
+// It's found near its post, all on the board and facing the wrong way.
+fn starting_rigging(cloth: Cloth, post: Point, solution: Rigging, edit rng: Rng) -> Rigging {
+  x = (post.x + rng.between(-3, 3)).clamp(reach, market_width - reach)
+  y = (post.y + rng.between(-3, 3)).clamp(reach, market_height - reach)
+
+  // A zigzag looks the same after half a turn.
+  turns = if cloth == :zigzag { 1 + 2 * rng.below(2) } else { rng.between(1, 3) }
+  Rigging { center: Point(x, y), turns: (solution.turns + turns) % 4 }
+}
+
+const beyond_the_edges: List<Side> = [
+  Side { a: -1, b: 0, c: 0 },
+  Side { a: 0, b: -1, c: 0 },
+  Side { a: 1, b: 0, c: -market_width },
+  Side { a: 0, b: 1, c: -market_height },
+]
+
+fn is_on_board(shape: Shape) -> Bool { beyond_the_edges.all(side => shape.within(side).is_empty()) }
+
+fn holds_middle(shape: Shape, site: Site) -> Bool { Site { ..site, width: 0 }.is_under(shape) }
+
+fn post_of(awning: Awning) -> Site { Site { center: awning.post, width: post_width } }
+
+fn steps_between(a: Site, b: Site) -> Int {
+  offset = a.center.minus(b.center)
+  (offset.x * offset.x + offset.y * offset.y).isqrt()
+}
