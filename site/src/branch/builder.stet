@@ -6,14 +6,22 @@ import ../rules/cloth { Cloth }
 import ../rules/inspection { faults }
 import ../rules/market { Market, Track }
 import ../rules/scene { Scene }
-import ./draft { Draft, Pitch }
+import ./draft { Draft, Pitch, either_way }
 import ./numbered { MarketSize, Numbered }
 
 // A stall that won't fit in this many tries is likely to have been crowded out by the others.
 const tries_for_a_stall = 150
 
 // `most_slant` is how many notches the track may be from level, and `most_baskets` is for a stall.
-data Recipe { places: List<Int>, most_slant: Int, most_baskets: Int, tip: Text }
+// `slanted` awnings have no working hinge along the track, and rivals can fold into each other.
+data Recipe {
+  places: List<Int>,
+  most_slant: Int,
+  most_baskets: Int,
+  slanted: Size = 0,
+  needs_rivals: Bool = false,
+  tip: Text,
+}
 
 fn recipe_for(size: MarketSize) -> Recipe {
   match size {
@@ -27,12 +35,15 @@ fn recipe_for(size: MarketSize) -> Recipe {
       places: [14, 28, 44, 58],
       most_slant: 3,
       most_baskets: 4,
+      slanted: 1,
       tip: "Where a lamppost stops a flap from folding straight back, slant its hinge.",
     }
     :packed => Recipe {
       places: [12, 16, 34, 38, 56, 60],
       most_slant: 2,
       most_baskets: 3,
+      slanted: 2,
+      needs_rivals: true,
       tip: "Slant the hinges round the lampposts, and leave each neighbor room to fold.",
     }
   }
@@ -65,11 +76,19 @@ pub fn market_for(wanted: Numbered) -> Market {
 fn lay_out(recipe: Recipe, number: Int, edit rng: Rng) -> Draft? {
   var draft = Draft { track: track_for(recipe, number, edit rng) }
   cloths = cloths_for(recipe.places.size, number, edit rng)
+  slanted = rng.sample(List.filled_by(recipe.places.size, i => i), recipe.slanted)
 
   // The stalls take turns at the two sides of the track.
   var bank = either_way(edit rng)
   for i, x in recipe.places {
-    pitch = Pitch { x, bank, cloth: cloths[i], most_baskets: recipe.most_baskets }
+    pitch = Pitch {
+      x,
+      bank,
+      cloth: cloths[i],
+      most_baskets: recipe.most_baskets,
+      must_slant: slanted.has(i),
+    }
+
     draft = try fit_stall(draft, pitch, edit rng)
     bank = -bank
   }
@@ -78,7 +97,7 @@ fn lay_out(recipe: Recipe, number: Int, edit rng: Rng) -> Draft? {
     if rng.below(3) > 0 { draft.light(awning, edit rng) }
   }
 
-  draft
+  if recipe.needs_rivals and not draft.has_rivals() { none } else { draft }
 }
 
 fn fit_stall(draft: Draft, pitch: Pitch, edit rng: Rng) -> Draft? {
@@ -107,5 +126,3 @@ fn cloths_for(count: Size, number: Int, edit rng: Rng) -> List<Cloth> {
   cloths.insert(rng.below(count), sure)
   cloths
 }
-
-fn either_way(edit rng: Rng) -> Int { 2 * rng.below(2) - 1 }

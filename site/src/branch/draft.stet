@@ -12,7 +12,9 @@ import ../rules/rigging { Hinge, Rigging, market_height, market_width, reach }
 import ./sites { Site }
 
 // Where a stall is wanted, and what it's to be like. `bank` is -1 above the track and 1 below it.
-pub data Pitch { x: Int, bank: Int, cloth: Cloth, most_baskets: Int }
+// An awning that `must_slant` gets a lamppost in the way of every hinge that's parallel to the
+// track.
+pub data Pitch { x: Int, bank: Int, cloth: Cloth, most_baskets: Int, must_slant: Bool }
 
 // `canopies` are the awnings as the solution has them.
 pub data Draft {
@@ -46,6 +48,10 @@ pub fn Draft.with_stall(self, pitch: Pitch, edit rng: Rng) -> Draft? {
     edit rng,
   )
   draft.canopies.push(canopy)
+  if pitch.must_slant {
+    draft.lampposts.push(try rng.choice(draft.blocking_sites(@awnings.size)))
+  }
+
   draft
 }
 
@@ -56,7 +62,13 @@ fn Draft.rigging_at(self, pitch: Pitch, edit rng: Rng) -> Rigging? {
   middle = @track.through.y + (x - @track.through.x) * step.y / step.x
   y = middle + pitch.bank * rng.between(2, 10)
   hinge_y = middle + pitch.bank * rng.between(5, 9)
-  slant = heading.tilted(@track.heading, rng.between(-2, 2))
+  notches = if pitch.must_slant {
+    either_way(edit rng) * rng.between(2, 4)
+  } else {
+    rng.between(-2, 2)
+  }
+
+  slant = heading.tilted(@track.heading, notches)
   Rigging { center: Point(x, y), turns: rng.below(4), hinge: Hinge(Point(0, hinge_y - y), slant) }
 }
 
@@ -112,16 +124,60 @@ fn Draft.squared_distance_from_track(self, point: Point) -> Int {
 // Tries to stand a lamppost near where a flap lands, to narrow the choice of hinges.
 pub fn Draft.light(edit self, awning: Size, edit rng: Rng) {
   flap = @canopies[awning].folded_flap
-  near = @lamppost_sites(awning).filter(site => not Site { ..site, width: 7 }.is_clear_of(flap))
+  near = @lamppost_sites(awning, site => not Site { ..site, width: 7 }.is_clear_of(flap))
   if rng.choice(near) is some(site) { @lampposts.push(site) }
 }
 
+// Where a lamppost would be hit, whichever hinge along the track the awning was given.
+fn Draft.blocking_sites(self, awning: Size) -> List<Site> {
+  open = @canopies[awning].open
+  flaps = @parallel_hinges(@awnings[awning]).map(side => Canopy(copy open, side).folded_flap)
+  if flaps.is_empty() { return [] }
+  likely = @lamppost_sites(awning, site => not flaps.any(flap => site.is_clear_of(flap)))
+  likely.filter(site => flaps.all(flap => site.overlaps(flap)))
+}
+
+// These are the fixed sides of all those that run between the track and the post. Any other leaves
+// cloth on the track, or some of the post under the flap.
+fn Draft.parallel_hinges(self, awning: Awning) -> List<Side> {
+  var found = Set<Side>()
+  for y in -reach..=reach {
+    for x in -reach..=reach {
+      rigging = Rigging { ..awning.solution, hinge: Hinge(Point(x, y), @track.heading) }
+      found.add(rigging.fixed_side(awning.post) else panic("a hinge has no sides"))
+    }
+  }
+
+  bed = @track.ground()
+  found.keys().filter(side => post_of(awning).is_within(side) and bed.within(side).is_empty())
+}
+
+// Whether some awning has a hinge that would work if it were alone, but folds it into a neighbor.
+pub fn Draft.has_rivals(self) -> Bool {
+  for i, awning in @awnings {
+    for notches in -5..=5 {
+      for y in -6..=6 by 2 {
+        hinge = Hinge(Point(0, y), heading.tilted(@track.heading, notches))
+        canopy = awning.rigged(Rigging { ..awning.solution, hinge })
+        if not post_of(awning).is_under(canopy.fixed) or not @folds_clear(canopy) { continue }
+        for j, other in @canopies {
+          if j != i and not flaps_in_the_way(canopy, other).is_empty() { return true }
+        }
+      }
+    }
+  }
+
+  false
+}
+
 // A lamppost is half a step clear of the track and of the solution, open or folded.
-fn Draft.lamppost_sites(self, awning: Size) -> List<Site> {
+fn Draft.lamppost_sites(self, awning: Size, is_wanted: fn(Site) -> Bool) -> List<Site> {
   var taken = @track.ground()
   for canopy in @canopies { taken = taken.union(canopy.open).union(canopy.folded_flap) }
   sites.around(@awnings[awning].post, 14, lamppost_width).filter(site => {
-    Site { ..site, width: lamppost_width + 1 }.is_clear_of(taken) and @is_free(site)
+    is_wanted(site)
+      and Site { ..site, width: lamppost_width + 1 }.is_clear_of(taken)
+      and @is_free(site)
   })
 }
 
@@ -152,3 +208,5 @@ fn steps_between(a: Site, b: Site) -> Int {
   offset = a.center.minus(b.center)
   (offset.x * offset.x + offset.y * offset.y).isqrt()
 }
+
+pub fn either_way(edit rng: Rng) -> Int { 2 * rng.below(2) - 1 }

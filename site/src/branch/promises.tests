@@ -1,12 +1,14 @@
 // "What every numbered market is like", in the ticket's words. It's judged by the game's own rules,
 // and shares nothing with the code that lays a market out.
 import ../geometry/grid { Point }
+import ../geometry/heading { Heading }
 import ../geometry/outline
 import ../geometry/shape { Shape }
 import ../hints
-import ../rules/cloth { Cloth }
 import ../rules/inspection { faults }
-import ../rules/market { Market }
+import ../rules/market { Awning, Market }
+import ../rules/markets { markets }
+import ../rules/rigging { Hinge, Rigging }
 import ../rules/scene { Scene }
 import ../stalls
 import ./numbered { MarketSize }
@@ -23,6 +25,8 @@ pub fn expect_promises_kept(market: Market, size: MarketSize) {
   expect_stalls(market)
   expect_ground(market)
   expect_awnings(market)
+  if size == :busy { expect must_slant(market).size >= 1 }
+  if size == :packed { expect must_slant(market).size >= 2 and has_rivals(market) }
 }
 
 fn expect_hints_to_clear(market: Market) {
@@ -65,18 +69,79 @@ fn expect_awnings(market: Market) {
   }
 }
 
+// The market with just these of its awnings, and nothing for them to shade.
+fn with_only(market: Market, awnings: List<Awning>) -> Market {
+  Market { track: market.track, lampposts: market.lampposts, awnings }
+}
+
+// The awning where Hint hangs it, with each hinge along this heading that a player can give it.
+fn hinged_along(awning: Awning, along: Heading) -> List<Rigging> {
+  var lines = Map<Int, Rigging>()
+  step = heading.step(along)
+  for y in -11..=11 {
+    for x in -11..=11 {
+      lines[step.x * y - step.y * x] = Rigging {
+        ..awning.solution,
+        hinge: Hinge(Point(x, y), along),
+      }
+    }
+  }
+
+  lines.values()
+}
+
+fn works(market: Market, awning: Size, rigging: Rigging) -> Bool {
+  faults(Scene(with_only(market, [market.awnings[awning]]), [rigging])).is_empty()
+}
+
+// The awnings that have no working hinge parallel to the track.
+pub fn must_slant(market: Market) -> List<Size> {
+  List.filled_by(market.awnings.size, i => Size(i)).filter(i => {
+    not hinged_along(market.awnings[i], market.track.heading).any(it => works(market, i, it))
+  })
+}
+
+// Whether the first awning has a working hinge that folds it into one of the others, as hinted. A
+// hinted hinge works too, so this asks a little more than the ticket does.
+pub fn can_fold_into(market: Market, first: Size, others: [Size]) -> Bool {
+  for along in 0..24 {
+    for rigging in hinged_along(market.awnings[first], along) {
+      if not works(market, first, rigging) { continue }
+      for second in others {
+        pair = with_only(market, [market.awnings[first], market.awnings[second]])
+        found = faults(Scene(pair, [rigging, market.awnings[second].solution]))
+        if found.keys() == [:clash(0, 1)] { return true }
+      }
+    }
+  }
+
+  false
+}
+
+fn has_rivals(market: Market) -> Bool {
+  all = List.filled_by(market.awnings.size, i => Size(i))
+  all.any(first => can_fold_into(market, first, all.filter(it => it != first)))
+}
+
 // The corners are floats, and the allowance is far less than any real overhang could be.
 fn is_on_board(shape: Shape) -> Bool {
   outline.corners(shape).all(it => -1e-9 <= it.x <= 72.0 + 1e-9 and -1e-9 <= it.y <= 48.0 + 1e-9)
 }
 
 // The markets are of one size, and in order of their numbers.
-pub fn expect_variety(markets: [Market]) {
+pub fn expect_variety(row: [Market]) {
   // Two that differed only in name, in colors or in how they start would be the same puzzle.
-  expect Set.of(markets.map(it => it.baskets.sorted_by(at => (at.x, at.y)))).size == markets.size
-  for first in 0..=markets.size - 100 {
-    hundred = markets[first..first + 100]
+  expect Set.of(row.map(it => it.baskets.sorted_by(at => (at.x, at.y)))).size == row.size
+  for first in 0..=row.size - 100 {
+    hundred = row[first..first + 100]
     expect Set.of(hundred.flat_map(it => it.awnings.map(awning => awning.cloth))).size == 9
     expect hundred.any(it => it.track.heading == 0) and hundred.any(it => it.track.heading != 0)
   }
+}
+
+test "Rush Hour would do for Packed, and Good Neighbors wouldn't do for Busy" {
+  (sail, swallow, boot) = (2, 4, 5)
+  expect must_slant(markets[7]) == [sail, boot]
+  expect can_fold_into(markets[7], sail, [swallow]) and not can_fold_into(markets[7], 0, [boot])
+  expect must_slant(markets[2]) == []
 }

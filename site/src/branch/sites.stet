@@ -1,7 +1,7 @@
 // Quick ways to find room for a basket, a post or a lamppost. They may turn down a site that would
 // have done, but never offer one that won't.
 import ../geometry/grid { Point }
-import ../geometry/region { Region }
+import ../geometry/region { octagon }
 import ../geometry/shape { Shape }
 import ../geometry/side { Side }
 import ../rules/rigging { market_height, market_width }
@@ -24,7 +24,14 @@ pub fn around(middle: Point, reach: Int, width: Int) -> List<Site> {
 
 // Whether it's all under one of the shape's parts.
 pub fn Site.is_under(self, shape: Shape) -> Bool {
-  shape.parts.any(part => part.sides.all(side => @tenths_inside(side) >= @tenths_toward(side)))
+  shape.parts.any(part => part.sides.all(side => @is_within(side)))
+}
+
+pub fn Site.is_within(self, side: Side) -> Bool { @tenths_inside(side) >= @tenths_toward(side) }
+
+// This one is exact, and slow.
+pub fn Site.overlaps(self, shape: Shape) -> Bool {
+  shape.parts.any(part => not part.intersection(octagon(@center, @width)).is_empty())
 }
 
 // Whether it's all beyond a side of each of the shape's parts.

@@ -1,5 +1,4 @@
-import ../geometry/heading { Heading }
-import ../geometry/region { octagon }
+import ../geometry/heading
 import ../rules/cloth { Cloth }
 import ../rules/canopy { Canopy }
 
