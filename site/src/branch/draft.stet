@@ -172,11 +172,10 @@ pub fn Draft.has_rivals(self) -> Bool {
 
 // A lamppost is half a step clear of the track and of the solution, open or folded.
 fn Draft.lamppost_sites(self, awning: Size, is_wanted: fn(Site) -> Bool) -> List<Site> {
-  var taken = @track.ground()
-  for canopy in @canopies { taken = taken.union(canopy.open).union(canopy.folded_flap) }
+  taken = @canopies.map(canopy => canopy.open.union(canopy.folded_flap)) + [@track.ground()]
   sites.around(@awnings[awning].post, 14, lamppost_width).filter(site => {
     is_wanted(site)
-      and Site { ..site, width: lamppost_width + 1 }.is_clear_of(taken)
+      and taken.all(shape => Site { ..site, width: lamppost_width + 1 }.is_clear_of(shape))
       and @is_free(site)
   })
 }
