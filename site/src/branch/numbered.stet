@@ -1,4 +1,5 @@
 // How a market on the Branch line is known: by its size and its number.
+import json { Json }
 
 pub const last_number = 9999
 
@@ -11,6 +12,8 @@ pub table MarketSize | title: Str | awnings: Size {
 }
 
 pub data Numbered { size: MarketSize, number: Number }
+
+Numbered is Json
 
 // This is the market's heading, and what its plan is saved under.
 pub fn Numbered.name(self) -> Text { "{@size.title} {@number}" }
