@@ -36,6 +36,7 @@ main {
 .stage { grid-area: stage; display: grid; gap: 0.6rem; align-content: start }
 .briefing { grid-area: briefing; margin-bottom: 0.75rem }
 .briefing h2 { margin: 0 0 0.2rem; font: 700 1.4rem var(--font-heading) }
+.briefing .alert { margin-bottom: 0.5rem }
 .briefing p { margin: 0; font-size: 0.9rem; line-height: 1.4; color: var(--muted-foreground) }
 
 .dispatch-pane { grid-area: train; margin-bottom: 0.75rem }
@@ -83,6 +84,7 @@ main {
 
   .frame { grid-area: board }
   .briefing { grid-area: briefing; margin: 4px 0 0; overflow-y: auto; line-height: 1.2 }
+  .briefing .alert { margin-bottom: 2px; padding: 2px 0.5rem }
   .briefing h2 { display: inline; margin-inline-end: 0.4rem; font-size: 0.95rem }
   .briefing p { display: inline; font-size: 0.8rem; line-height: inherit }
   .page:has(:global(#notice)) .briefing { visibility: hidden }

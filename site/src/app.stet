@@ -31,6 +31,7 @@ view Page() {
     </header>
     <main>
       <div class="briefing">
+        if game.came_by_bad_link { <div class="alert warning" role="alert">"There's no such market."</div> }
         <h2>{game.market.name}</h2>
         <p>{game.market.tip}</p>
       </div>
@@ -54,9 +55,9 @@ view Stations() {
         class="plain station"
         class.cleared={is_cleared}
         aria-label={if is_cleared { "{market.name}, cleared" } else { market.name }}
-        aria-current={i == game.market_index}
+        aria-current={game.stop == :main(i)}
         data-tip={market.name}
-        on.click={game.open_market(i)}
+        on.click={game.open_market(:main(i))}
       >
         "{i + 1}"
       </button>

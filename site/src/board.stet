@@ -104,7 +104,7 @@ pub view Board() {
     on.pointercancel={if is_dragging(event) { game.cancel_drag() }}
   >
     <Ground market={game.market} scene={game.scene}/>
-    <Shoppers key={game.market_index} market={game.market} nose={ride.nose}/>
+    <Shoppers key={game.stop} market={game.market} nose={ride.nose}/>
     if ride.nose is some(nose) { <Train track={game.market.track} nose={nose}/> }
     for i, canopy in game.scene.canopies key i {
       <Awning

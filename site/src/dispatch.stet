@@ -6,6 +6,7 @@ import ./outcome { Outcome }
 import ./progress
 import ./ride
 import ./rules/markets { markets }
+import ./stop { Stop }
 
 pub view Dispatch() {
   <div class="dispatch">
@@ -45,7 +46,7 @@ pub view Verdict() {
 
 fn verdict(outcome: Outcome) -> Text {
   match outcome {
-    :cleared if next_market() is none =>
+    :cleared if game.stop is :main(_) and next_market() is none =>
       "That's all {markets.size} markets cleared, and not a mango bruised!"
     :cleared => "Clear through, and every basket back in the shade!"
     :scraped => "The train got by, with {game.faults.size.with_noun("problem")} still to put right."
@@ -54,10 +55,11 @@ fn verdict(outcome: Outcome) -> Text {
 }
 
 // The next one down the line that hasn't been cleared, going round to the first if need be.
-fn next_market() -> Size? {
+fn next_market() -> Stop? {
+  :main(current) = game.stop else return none
   for offset in 1..markets.size {
-    index = (game.market_index + offset) % markets.size
-    if not progress.is_cleared(markets[index]) { return index }
+    index = (current + offset) % markets.size
+    if not progress.is_cleared(markets[index]) { return :main(index) }
   }
 
   none

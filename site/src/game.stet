@@ -5,16 +5,25 @@ import ./geometry/outline { Vector }
 import ./geometry/shape { Shape }
 import ./gesture { Change, Drag, Grip }
 import ./hints
+import ./link
 import ./progress
 import ./rules/inspection { Fault }
-import ./rules/markets { markets }
 import ./rules/rigging { Hinge, Rigging }
 import ./rules/scene { Scene }
+import ./stop { Stop }
 
 pub type Tool = move | hinge
 
-pub var market_index: Size = progress.last_played()
-pub live market = markets[@market_index]
+pub var stop: Stop = link.destination() else progress.last_played()
+pub live market = @stop.market()
+
+// This lasts until the player chooses a market.
+pub var came_by_bad_link = link.leads_nowhere()
+
+task arrive {
+  if link.destination() is not none { progress.note_playing(@market) }
+  link.point_to(@stop)
+}
 
 // The plan as it was when the last gesture ended.
 live settled = progress.plan_for(@market)
@@ -54,12 +63,14 @@ task forget_history {
   if @settled != @own_plan { @history.clear() }
 }
 
-pub fn open_market(index: Size) {
-  if index == @market_index { return }
+pub fn open_market(chosen: Stop) {
+  @came_by_bad_link = false
+  if chosen == @stop { return }
   (@drag, @selected, @tool, @shows_folded) = (none, 0, :move, false)
   @history.clear()
-  @market_index = index
+  @stop = chosen
   progress.note_playing(@market)
+  link.point_to(chosen)
 }
 
 pub fn shine_on(fault: Fault?) { @spotlight = fault }

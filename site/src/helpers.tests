@@ -53,6 +53,8 @@ pub fn tab_with(market: Market, plan: List<Rigging>) -> BrowserTab {
   tab
 }
 
+pub fn heading(tab: BrowserTab) -> List<Text> { tab.texts(css(".briefing h2")) }
+
 pub fn verdict(tab: BrowserTab) -> List<Text> { tab.texts(css(".verdict p")) }
 
 pub fn is_within(inner: BoundingBox, outer: BoundingBox) -> Bool {

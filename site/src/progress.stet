@@ -3,9 +3,9 @@ import json { Json }
 import storage
 import ./rules/inspection { faults }
 import ./rules/market { Market }
-import ./rules/markets { markets }
 import ./rules/rigging { Rigging }
 import ./rules/scene { Scene }
+import ./stop { Stop }
 
 data Saved {
   last_played: Text = "",
@@ -36,9 +36,7 @@ fn readable_parts(text: Str) -> Saved? {
   saved
 }
 
-pub fn last_played() -> Size {
-  markets.find_where(market => market.name == @store.value.last_played) else 0
-}
+pub fn last_played() -> Stop { stop.named(@store.value.last_played) else :main(0) }
 
 pub fn note_playing(market: Market) { @store.change(saved => saved.last_played = market.name) }
 

@@ -72,7 +72,7 @@ task creep {
 
 // A run only says something about the plan that it began with.
 task call_off {
-  restart on game.plan, game.market_index
+  restart on game.plan, game.stop
 
   (@nose, @outcome) = (none, none)
 }
