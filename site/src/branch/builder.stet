@@ -1,4 +1,6 @@
-// Lays out a numbered market from its size and number alone.
+// Lays out a numbered market from its size and number alone. Players swap these by number, so every
+// choice here and in draft.stet is frozen, down to the order of the random draws. Nothing uses
+// floats, which could differ between browsers.
 import random { Rng }
 import ../geometry/grid { Point }
 import ../geometry/heading

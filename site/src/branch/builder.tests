@@ -1,4 +1,6 @@
-import ./promises { expect_promises_kept, expect_variety }
+import ../rules/rigging { Rigging }
+import ../timetable { Timetable }
+import ./promises { expect_promises_kept, expect_variety, fingerprint }
 
 fn hundred_from(first: Int, size: MarketSize) -> List<Market> {
   List.filled_by(100, i => market_for(Numbered { size, number: first + i }))
@@ -10,4 +12,31 @@ test "the first and last hundred of each size are what a numbered market should 
   markets = hundred_from(each(1, 9900), size)
   for market in markets { expect_promises_kept(market, size) }
   expect_variety(markets)
+}
+
+// Players have these markets' links, plans and clears. If this fails, undo the change that did it,
+// and don't write in the new answers.
+test "a size and a number give the market that they always have" {
+  set_time_limit(5m)
+  (size, first, known) = each(
+    (MarketSize.quiet, 1, "2425dd7d1255bb28"),
+    (:quiet, 9900, "f0152a5ecf62b213"),
+    (:busy, 1, "782352fc26ce6bae"),
+    (:busy, 9900, "3f1a6ea82a58d39a"),
+    (:packed, 1, "de52cd4015235c39"),
+    (:packed, 9900, "d81e094f5dd0c3b7"),
+  )
+  expect fingerprint(hundred_from(first, size)) == known
+}
+
+// A Rigging is generated from all that its type allows, which is all that a player can reach.
+test "no plan for a numbered market overflows, and the train stops just when it's listed" (
+  wanted: Numbered,
+  riggings: [Rigging; 6],
+) {
+  set_time_limit(5m)
+  market = market_for(wanted)
+  scene = Scene(market, riggings[..market.awnings.size])
+  is_blocked = Timetable(market.track, scene).blocker is not none
+  expect is_blocked == faults(scene).any(fault => fault is :on_track(_))
 }

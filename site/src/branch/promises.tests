@@ -1,10 +1,13 @@
 // "What every numbered market is like", in the ticket's words. It's judged by the game's own rules,
 // and shares nothing with the code that lays a market out.
+import codec
+import sha256
 import ../geometry/grid { Point }
 import ../geometry/heading { Heading }
 import ../geometry/outline
 import ../geometry/shape { Shape }
 import ../hints
+import ../names
 import ../rules/inspection { faults }
 import ../rules/market { Awning, Market }
 import ../rules/markets { markets }
@@ -131,12 +134,37 @@ fn is_on_board(shape: Shape) -> Bool {
 // The markets are of one size, and in order of their numbers.
 pub fn expect_variety(row: [Market]) {
   // Two that differed only in name, in colors or in how they start would be the same puzzle.
-  expect Set.of(row.map(it => it.baskets.sorted_by(at => (at.x, at.y)))).size == row.size
+  expect Set.of(row.map(it => it.baskets.sorted_by(spot => (spot.x, spot.y)))).size == row.size
   for first in 0..=row.size - 100 {
     hundred = row[first..first + 100]
     expect Set.of(hundred.flat_map(it => it.awnings.map(awning => awning.cloth))).size == 9
     expect hundred.any(it => it.track.heading == 0) and hundred.any(it => it.track.heading != 0)
   }
+}
+
+// This changes if anything does that's judged, hinted or named in one of the markets.
+pub fn fingerprint(row: [Market]) -> Text {
+  var text = ""
+  for market in row {
+    text.add("{market.name}: {at(market.track.through)} {market.track.heading}\n")
+    for i, basket in market.baskets {
+      text.add("{names.produce_in(market, i).name} {at(basket)}\n")
+    }
+
+    for lamppost in market.lampposts { text.add("lamppost {at(lamppost)}\n") }
+    for it in market.awnings {
+      text.add("{it.cloth.name} {at(it.post)} from {hung(it.start)} to {hung(it.solution)}\n")
+    }
+  }
+
+  codec.hex(sha256.sha256(text)[..8])
+}
+
+fn at(point: Point) -> Text { "{point.x},{point.y}" }
+
+fn hung(rigging: Rigging) -> Text {
+  hinge = rigging.hinge.map(it => "{at(it.pivot)} {it.heading}") else "loose"
+  "{at(rigging.center)} {rigging.turns} {hinge}"
 }
 
 test "Rush Hour would do for Packed, and Good Neighbors wouldn't do for Busy" {
