@@ -1,9 +1,11 @@
 // Awnings and the Train, a puzzle about folding a market out of a railway's way.
 import widgets/tooltips
 import ./board { Board }
+import ./branch/ledger { Ledger }
 import ./dispatch { Dispatch, Verdict }
 import ./game
 import ./help { Help }
+import ./hints
 import ./keys
 import ./progress
 import ./report { Report }
@@ -14,6 +16,7 @@ import ./toolbar { Toolbar }
 // Nothing else saves, so no new handler can get round the proof that `note_cleared` asks for.
 claim never uses Storage.set except [
   progress.note_cleared,
+  progress.note_hint,
   progress.note_playing,
   progress.save_plan,
   SoundSwitch,
@@ -21,6 +24,12 @@ claim never uses Storage.set except [
 
 // A plan that's saved any other way is taken for another tab's, and empties the history.
 claim never uses progress.save_plan except [game.save]
+
+// A hint that came any other way wouldn't count against a tally.
+claim never uses hints.next_hint except [game.give_hint]
+
+// Nothing else changes a tally.
+claim never uses Ledger.note except [progress.note_cleared, progress.note_hint]
 
 view Page() {
   <div class="page" on.keydown={keys.press(event)}>

@@ -56,7 +56,13 @@ fn verdict(outcome: Outcome) -> Text {
 
 // The next one down the line that hasn't been cleared, going round to the first if need be.
 fn next_market() -> Stop? {
-  :main(current) = game.stop else return none
+  match game.stop {
+    :main(current) => next_on_main_line(current)
+    :branch(current) => :branch(try progress.branch_line.next_uncleared(current))
+  }
+}
+
+fn next_on_main_line(current: Size) -> Stop? {
   for offset in 1..markets.size {
     index = (current + offset) % markets.size
     if not progress.is_cleared(markets[index]) { return :main(index) }

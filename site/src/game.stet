@@ -126,6 +126,7 @@ pub fn start_over() { settle(@market.starting_plan()) }
 
 pub fn give_hint() {
   hint = hints.next_hint(@market, @settled, @selected) else return
+  progress.note_hint(@market)
   @selected = hint.awning
   rerig(hint.rigging)
 }

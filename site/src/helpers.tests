@@ -63,3 +63,12 @@ pub fn is_within(inner: BoundingBox, outer: BoundingBox) -> Bool {
     and outer.y <= inner.y
     and inner.y + inner.height <= outer.y + outer.height
 }
+
+pub const clear_through = "Clear through, and every basket back in the shade!"
+
+// Sound needs a real browser, which is slow.
+pub fn silent_tab(address: Str) -> BrowserTab {
+  tab = open_tab(address)
+  tab.click("Sound")
+  tab
+}

@@ -1,6 +1,8 @@
 // What the browser keeps between visits. Markets are known by name, so that more can be added.
 import json { Json }
 import storage
+import ./branch/ledger { Ledger }
+import ./branch/numbered
 import ./rules/inspection { faults }
 import ./rules/market { Market }
 import ./rules/rigging { Rigging }
@@ -16,6 +18,11 @@ data Saved {
 Saved is Json
 
 live store = storage.slot("awnings", Saved {}, from_text: read_saved)
+
+// This has a slot of its own. A tab that still has an earlier page open would drop it from the other
+// at its next save, and the hints would be forgotten.
+live ledger_store = storage.slot("awnings-branch-line", Ledger(), from_text: ledger.read_saved)
+pub live branch_line = @ledger_store.value
 
 fn read_saved(text: Str) -> Saved? {
   if json.try_decode<Saved>(text) is some(whole) { whole } else { readable_parts(text) }
@@ -53,11 +60,21 @@ pub fn save_plan(market: Market, plan: [Rigging]) {
   @store.change(saved => saved.plans[market.name] = plan)
 }
 
+// This is for the eight. The ledger has the numbered markets.
 pub fn is_cleared(market: Market) -> Bool { @store.value.cleared.has(market.name) }
 
 // Every caller has to prove that it has a plan for this market with nothing wrong in it.
 pub fn note_cleared(market: Market, plan: [Rigging]) {
   proved require faults(Scene(market, plan)).is_empty()
 
-  _ = @store.change(saved => saved.cleared.add(market.name))
+  if numbered.from_name(market.name) is some(cleared) {
+    @ledger_store.change(it => it.note(cleared, :clear))
+  } else {
+    _ = @store.change(saved => saved.cleared.add(market.name))
+  }
+}
+
+pub fn note_hint(market: Market) {
+  hinted = numbered.from_name(market.name) else return
+  @ledger_store.change(it => it.note(hinted, :hint))
 }
