@@ -48,6 +48,7 @@ main {
 @media (max-width: 56rem) {
   .page { padding-inline: 0.6rem }
   h1 { font-size: 1.35rem }
+  nav { gap: clamp(1px, (100vw - 20rem) / 8, 0.7rem) }
   main { grid-template: "briefing" "stage" "train" "report" / minmax(0, 1fr) }
   .stage { margin-bottom: 0.75rem }
   .findings-pane { contain: none; min-height: 22rem }

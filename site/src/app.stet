@@ -1,7 +1,9 @@
 // Awnings and the Train, a puzzle about folding a market out of a railway's way.
+import icons { Icon }
 import widgets/tooltips
 import ./board { Board }
 import ./branch/ledger { Ledger }
+import ./branch_line { BranchLine }
 import ./dispatch { Dispatch, Verdict }
 import ./game
 import ./help { Help }
@@ -40,7 +42,9 @@ view Page() {
     </header>
     <main>
       <div class="briefing">
-        if game.came_by_bad_link { <div class="alert warning" role="alert">"There's no such market."</div> }
+        if game.came_by_bad_link {
+          <div class="alert warning" role="alert">"There's no such market."</div>
+        }
         <h2>{game.market.name}</h2>
         <p>{game.market.tip}</p>
       </div>
@@ -51,6 +55,7 @@ view Page() {
       <div class="dispatch-pane"><Dispatch/></div>
       <div class="findings-pane"><Report/></div>
     </main>
+    <BranchLine/>
     <tooltips.Tooltips/>
   </div>
 }
@@ -71,5 +76,15 @@ view Stations() {
         "{i + 1}"
       </button>
     }
+    <button
+      class="plain station"
+      aria-label="Branch line"
+      aria-haspopup="dialog"
+      aria-current={game.stop is :branch(_)}
+      data-tip="Branch line"
+      on.click={branch_line.open()}
+    >
+      <Icon name={icons.split}/>
+    </button>
   </nav>
 }

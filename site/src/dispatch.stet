@@ -1,5 +1,6 @@
 // The button that sends the train, and what came of it.
 import icons { Icon }
+import ./branch_line
 import ./game
 import ./names
 import ./outcome { Outcome }
@@ -38,6 +39,8 @@ pub view Verdict() {
         <p>{verdict(outcome)}</p>
         if outcome == :cleared and next_market() is some(next) {
           <button class="primary" on.click={game.open_market(next)}>"Next market"</button>
+        } else if outcome == :cleared and ends_main_line() {
+          <button class="primary" on.click={branch_line.open()}>"Branch line"</button>
         }
       </div>
     }
@@ -46,13 +49,15 @@ pub view Verdict() {
 
 fn verdict(outcome: Outcome) -> Text {
   match outcome {
-    :cleared if game.stop is :main(_) and next_market() is none =>
+    :cleared if ends_main_line() =>
       "That's all {markets.size} markets cleared, and not a mango bruised!"
     :cleared => "Clear through, and every basket back in the shade!"
     :scraped => "The train got by, with {game.faults.size.with_noun("problem")} still to put right."
     :stopped(awning) => "The train had to stop for the {names.awning_name(game.market, awning)}."
   }
 }
+
+fn ends_main_line() -> Bool { game.stop is :main(_) and next_market() is none }
 
 // The next one down the line that hasn't been cleared, going round to the first if need be.
 fn next_market() -> Stop? {

@@ -72,3 +72,12 @@ pub fn silent_tab(address: Str) -> BrowserTab {
   tab.click("Sound")
   tab
 }
+
+pub fn open_branch_line(tab: BrowserTab) { tab.click(css(".station[aria-label='Branch line']")) }
+
+pub fn choose_market(tab: BrowserTab, size: Str, number: Str) {
+  open_branch_line(tab)
+  tab.click(size)
+  tab.type("Number", number)
+  tab.click("Open market")
+}
