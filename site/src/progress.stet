@@ -19,8 +19,7 @@ Saved is Json
 
 live store = storage.slot("awnings", Saved {}, from_text: read_saved)
 
-// This has a slot of its own. A tab that still has an earlier page open would drop it from the other
-// at its next save, and the hints would be forgotten.
+// This has a slot of its own, so that no save of a plan, by any version of the page, can lose a hint.
 live ledger_store = storage.slot("awnings-branch-line", Ledger(), from_text: ledger.read_saved)
 pub live branch_line = @ledger_store.value
 
