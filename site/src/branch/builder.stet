@@ -12,7 +12,7 @@ import ./draft { Draft, Pitch, either_way }
 import ./numbered { MarketSize, Numbered }
 
 // A stall that won't fit in this many tries is likely to have been crowded out by the others.
-const tries_for_a_stall = 150
+const tries_for_a_stall = 80
 
 // `most_slant` is how many notches the track may be from level, and `most_baskets` is for a stall.
 // `slanted` awnings have no working hinge along the track, and rivals can fold into each other.
@@ -62,13 +62,15 @@ pub fn market_for(wanted: Numbered) -> Market {
   var rng = random.stream(wanted.size.awnings, wanted.number)
   loop {
     found = lay_out(recipe, wanted.number, edit rng) else continue
+
+    // Colors and letters go from left to right, and so don't tell which stalls were fitted first.
     market = Market {
       name: wanted.name(),
       tip: recipe.tip,
       track: found.track,
-      baskets: found.baskets.map(site => site.center),
-      lampposts: found.lampposts.map(site => site.center),
-      awnings: found.awnings,
+      baskets: found.baskets.map(site => site.center).sorted_by(at => at.x),
+      lampposts: found.lampposts.map(site => site.center).sorted_by(at => at.x),
+      awnings: found.awnings.sorted_by(awning => awning.solution.center.x),
     }
 
     if faults(Scene(market, market.solution())).is_empty() { return market }
@@ -78,23 +80,24 @@ pub fn market_for(wanted: Numbered) -> Market {
 fn lay_out(recipe: Recipe, number: Int, edit rng: Rng) -> Draft? {
   var draft = Draft { track: track_for(recipe, number, edit rng) }
   cloths = cloths_for(recipe.places.size, number, edit rng)
-  slanted = rng.sample(List.filled_by(recipe.places.size, i => i), recipe.slanted)
+  first_bank = either_way(edit rng)
+  var order = List.filled_by(cloths.size, i => i), still_to_slant = recipe.slanted
+  rng.shuffle(edit order)
+  for i in order {
+    // Along the track, the stalls take turns at its two sides.
+    bank = if i % 2 == 0 { first_bank } else { -first_bank }
+    pitch = Pitch { x: recipe.places[i], bank, cloth: cloths[i], most_baskets: recipe.most_baskets }
 
-  // The stalls take turns at the two sides of the track.
-  var bank = either_way(edit rng)
-  for i, x in recipe.places {
-    pitch = Pitch {
-      x,
-      bank,
-      cloth: cloths[i],
-      most_baskets: recipe.most_baskets,
-      must_slant: slanted.has(i),
+    // Not every cloth can be made to slant at every pitch, so the job may pass to the next stall.
+    if still_to_slant > 0
+        and fit_stall(draft, Pitch { ..pitch, must_slant: true }, edit rng) is some(larger) {
+      (draft, still_to_slant) = (larger, still_to_slant - 1)
+    } else {
+      draft = try fit_stall(draft, pitch, edit rng)
     }
-
-    draft = try fit_stall(draft, pitch, edit rng)
-    bank = -bank
   }
 
+  if still_to_slant > 0 { return none }
   for awning in 0..draft.awnings.size {
     if rng.below(3) > 0 { draft.light(awning, edit rng) }
   }

@@ -19,12 +19,12 @@ test "the first and last hundred of each size are what a numbered market should 
 test "a size and a number give the market that they always have" {
   set_time_limit(5m)
   (size, first, known) = each(
-    (MarketSize.quiet, 1, "2425dd7d1255bb28"),
-    (:quiet, 9900, "f0152a5ecf62b213"),
-    (:busy, 1, "782352fc26ce6bae"),
-    (:busy, 9900, "3f1a6ea82a58d39a"),
-    (:packed, 1, "de52cd4015235c39"),
-    (:packed, 9900, "d81e094f5dd0c3b7"),
+    (MarketSize.quiet, 1, "6c4874dcbc0c5bc6"),
+    (:quiet, 9900, "46fd3679e28513f2"),
+    (:busy, 1, "61d58c0c8daa6839"),
+    (:busy, 9900, "40031388054a411c"),
+    (:packed, 1, "61ed21528b440f75"),
+    (:packed, 9900, "3705d763e31b416b"),
   )
   expect fingerprint(hundred_from(first, size)) == known
 }

@@ -14,7 +14,7 @@ import ./sites { Site }
 // Where a stall is wanted, and what it's to be like. `bank` is -1 above the track and 1 below it.
 // An awning that `must_slant` gets a lamppost in the way of every hinge that's parallel to the
 // track.
-pub data Pitch { x: Int, bank: Int, cloth: Cloth, most_baskets: Int, must_slant: Bool }
+pub data Pitch { x: Int, bank: Int, cloth: Cloth, most_baskets: Int, must_slant: Bool = false }
 
 // `canopies` are the awnings as the solution has them.
 pub data Draft {
@@ -27,36 +27,34 @@ pub data Draft {
 
 // Makes one try at a stall, and returns the draft with that in it.
 pub fn Draft.with_stall(self, pitch: Pitch, edit rng: Rng) -> Draft? {
-  solution = try @rigging_at(pitch, edit rng)
+  solution = @rigging_at(pitch, edit rng)
   open = pitch.cloth.spread(solution.center, solution.turns)
   if not is_on_board(open) or @baskets.any(basket => holds_middle(open, basket)) { return none }
   far_out = Point(solution.center.x, solution.center.y + 100 * pitch.bank)
   canopy = Canopy(open, solution.fixed_side(far_out))
   if not @has_room_for(canopy) { return none }
 
-  post = try rng.choice(sites.around(solution.center, reach, post_width)
-    .filter(site => { site.is_under(canopy.fixed) and @is_free(site) }))
+  post_sites = sites.around(solution.center, reach, post_width, site => {
+    site.is_under(canopy.fixed) and @is_free(site)
+  })
 
+  post = try rng.choice(post_sites)
   start = starting_rigging(pitch.cloth, post.center, solution, edit rng)
   if start.center == solution.center { return none }
   var draft = copy self
+  added = @awnings.size
   draft.awnings.push(Awning { cloth: pitch.cloth, post: post.center, start, solution })
-  draft.baskets += try draft.baskets_under(
-    canopy.open,
-    solution.center,
-    pitch.most_baskets,
-    edit rng,
-  )
   draft.canopies.push(canopy)
   if pitch.must_slant {
-    draft.lampposts.push(try rng.choice(draft.blocking_sites(@awnings.size)))
+    draft.lampposts.push(try rng.choice(draft.blocking_sites(added)))
   }
 
+  draft.baskets += try draft.baskets_for(added, pitch.most_baskets, edit rng)
   draft
 }
 
 // A center near the track's edge, and a hinge a little beyond that edge.
-fn Draft.rigging_at(self, pitch: Pitch, edit rng: Rng) -> Rigging? {
+fn Draft.rigging_at(self, pitch: Pitch, edit rng: Rng) -> Rigging {
   step = heading.step(@track.heading)
   x = pitch.x + rng.between(-4, 4)
   middle = @track.through.y + (x - @track.through.x) * step.y / step.x
@@ -95,12 +93,12 @@ fn Draft.is_free(self, site: Site) -> Bool {
 
 // The first basket is on the track, so the awning has to overhang it. The others are spread out, so
 // that there are few ways to shade them all. None is mostly under another awning.
-fn Draft.baskets_under(self, open: Shape, center: Point, most: Int, edit rng: Rng) -> List<Site>? {
-  var left = sites.around(center, reach, basket_width).filter(site => {
-    site.is_under(open)
+fn Draft.baskets_for(self, awning: Size, most: Int, edit rng: Rng) -> List<Site>? {
+  var left = sites.around(@awnings[awning].solution.center, reach, basket_width, site => {
+    site.is_under(@canopies[awning].open)
       and not 1 < @squared_distance_from_track(site.center) < 30
       and @is_free(site)
-      and not @canopies.any(other => holds_middle(other.open, site))
+      and not @canopies[..awning].any(other => holds_middle(other.open, site))
   })
 
   rng.shuffle(edit left)
@@ -140,16 +138,18 @@ fn Draft.blocking_sites(self, awning: Size) -> List<Site> {
 // These are the fixed sides of all those that run between the track and the post. Any other leaves
 // cloth on the track, or some of the post under the flap.
 fn Draft.parallel_hinges(self, awning: Awning) -> List<Side> {
+  (step, bed) = (heading.step(@track.heading), @track.ground())
   var found = Set<Side>()
   for y in -reach..=reach {
     for x in -reach..=reach {
-      rigging = Rigging { ..awning.solution, hinge: Hinge(Point(x, y), @track.heading) }
-      found.add(rigging.fixed_side(awning.post) else panic("a hinge has no sides"))
+      pivot = awning.solution.center.plus(Point(x, y))
+      side = Side.right_of(pivot, step)
+      fixed = if side.holds(awning.post) { side } else { side.opposite() }
+      if not fixed.holds(@track.through) and post_of(awning).is_within(fixed) { found.add(fixed) }
     }
   }
 
-  bed = @track.ground()
-  found.keys().filter(side => post_of(awning).is_within(side) and bed.within(side).is_empty())
+  found.keys().filter(side => bed.within(side).is_empty())
 }
 
 // Whether some awning has a hinge that would work if it were alone, but folds it into a neighbor.
@@ -173,7 +173,7 @@ pub fn Draft.has_rivals(self) -> Bool {
 // A lamppost is half a step clear of the track and of the solution, open or folded.
 fn Draft.lamppost_sites(self, awning: Size, is_wanted: fn(Site) -> Bool) -> List<Site> {
   taken = @canopies.map(canopy => canopy.open.union(canopy.folded_flap)) + [@track.ground()]
-  sites.around(@awnings[awning].post, 14, lamppost_width).filter(site => {
+  sites.around(@awnings[awning].post, 14, lamppost_width, site => {
     is_wanted(site)
       and taken.all(shape => Site { ..site, width: lamppost_width + 1 }.is_clear_of(shape))
       and @is_free(site)

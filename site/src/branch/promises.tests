@@ -29,7 +29,9 @@ pub fn expect_promises_kept(market: Market, size: MarketSize) {
   expect_ground(market)
   expect_awnings(market)
   if size == :busy { expect must_slant(market).size >= 1 }
-  if size == :packed { expect must_slant(market).size >= 2 and has_rivals(market) }
+  if size == :packed {
+    expect must_slant(market).size >= 2 and has_rivals(market, [0, 1, 2, 3, 4, 5])
+  }
 }
 
 fn expect_hints_to_clear(market: Market) {
@@ -106,24 +108,23 @@ pub fn must_slant(market: Market) -> List<Size> {
 
 // Whether the first awning has a working hinge that folds it into one of the others, as hinted. A
 // hinted hinge works too, so this asks a little more than the ticket does.
-pub fn can_fold_into(market: Market, first: Size, others: [Size]) -> Bool {
+fn can_fold_into(market: Market, first: Size, along: Heading, others: [Size]) -> Bool {
+  hinged_along(market.awnings[first], along).any(rigging => {
+    works(market, first, rigging) and others.any(second => {
+      pair = with_only(market, [market.awnings[first], market.awnings[second]])
+      faults(Scene(pair, [rigging, market.awnings[second].solution])).keys() == [:clash(0, 1)]
+    })
+  })
+}
+
+fn has_rivals(market: Market, among: [Size]) -> Bool {
   for along in 0..24 {
-    for rigging in hinged_along(market.awnings[first], along) {
-      if not works(market, first, rigging) { continue }
-      for second in others {
-        pair = with_only(market, [market.awnings[first], market.awnings[second]])
-        found = faults(Scene(pair, [rigging, market.awnings[second].solution]))
-        if found.keys() == [:clash(0, 1)] { return true }
-      }
+    for first in among {
+      if can_fold_into(market, first, along, among.filter(it => it != first)) { return true }
     }
   }
 
   false
-}
-
-fn has_rivals(market: Market) -> Bool {
-  all = List.filled_by(market.awnings.size, i => Size(i))
-  all.any(first => can_fold_into(market, first, all.filter(it => it != first)))
 }
 
 // The corners are floats, and the allowance is far less than any real overhang could be.
@@ -170,6 +171,6 @@ fn hung(rigging: Rigging) -> Text {
 test "Rush Hour would do for Packed, and Good Neighbors wouldn't do for Busy" {
   (sail, swallow, boot) = (2, 4, 5)
   expect must_slant(markets[7]) == [sail, boot]
-  expect can_fold_into(markets[7], sail, [swallow]) and not can_fold_into(markets[7], 0, [boot])
+  expect has_rivals(markets[7], [sail, swallow]) and not has_rivals(markets[7], [0, boot])
   expect must_slant(markets[2]) == []
 }

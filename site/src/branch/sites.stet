@@ -9,13 +9,14 @@ import ../rules/rigging { market_height, market_width }
 // A basket, a post or a lamppost, or the room for one.
 pub data Site { center: Point, width: Int }
 
-// The sites on the board that are up to `reach` steps across and down from a point.
-pub fn around(middle: Point, reach: Int, width: Int) -> List<Site> {
+// The sites on the board that are wanted, up to `reach` steps across and down from a point.
+pub fn around(middle: Point, reach: Int, width: Int, is_wanted: fn(Site) -> Bool) -> List<Site> {
   margin = width.ceil_div(2)
   var sites = List<Site>()
   for y in max(middle.y - reach, margin)..=min(middle.y + reach, market_height - margin) {
     for x in max(middle.x - reach, margin)..=min(middle.x + reach, market_width - margin) {
-      sites.push(Site { center: Point(x, y), width })
+      site = Site { center: Point(x, y), width }
+      if is_wanted(site) { sites.push(site) }
     }
   }
 
