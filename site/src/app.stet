@@ -1,5 +1,6 @@
 // Awnings and the Train, a puzzle about folding a market out of a railway's way.
 import icons { Icon }
+import widgets/toasts
 import widgets/tooltips
 import ./board { Board }
 import ./branch/ledger { Ledger }
@@ -56,6 +57,7 @@ view Page() {
       <div class="findings-pane"><Report/></div>
     </main>
     <BranchLine/>
+    <toasts.ToastList/>
     <tooltips.Tooltips/>
   </div>
 }

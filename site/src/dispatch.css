@@ -1,6 +1,7 @@
 .dispatch { display: grid; grid-template-columns: 1fr 1fr; gap: 0.5rem }
 .dispatch button:not(.send) { background: var(--card); border: 1px solid var(--border) }
 .send { grid-column: 1 / -1; min-height: 2.75rem; font-size: 1rem }
+.copy-link { grid-column: 1 / -1 }
 .send.ready, .cleared button { background: #1d7440; color: #fff }
 
 .verdict { position: absolute; inset: auto 0.5rem 0.6rem; display: grid; justify-items: center; pointer-events: none }
@@ -19,6 +20,7 @@
 @media (orientation: landscape) and (max-width: 1000px) and (max-height: 480px) {
   .dispatch { grid-template-columns: 1fr auto auto; gap: 4px }
   .dispatch button { grid-column: auto; height: 40px; min-height: 0; padding-inline: 0.5rem; font-size: 0.875rem }
+  .dispatch .copy-link { grid-column: 1 / -1; height: 32px }
   .dispatch button:not(.send) :global(svg) { display: none }
   .verdict { inset: calc(100% + 3px) 0 auto; justify-items: stretch }
   .notice { justify-content: space-between; gap: 0.5rem; min-height: 44px; padding: 2px 2px 2px 0.5rem; box-shadow: none; animation: none }

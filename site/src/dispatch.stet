@@ -2,6 +2,7 @@
 import icons { Icon }
 import ./branch_line
 import ./game
+import ./link
 import ./names
 import ./outcome { Outcome }
 import ./progress
@@ -29,6 +30,9 @@ pub view Dispatch() {
     <button disabled={game.plan == game.market.starting_plan()} on.click={game.start_over()}>
       <Icon name={icons.eraser}/>"Start over"
     </button>
+    if game.stop is :branch(_) {
+      <button class="copy-link" on.click={link.copy_address()}><Icon name={icons.link}/>"Copy link"</button>
+    }
   </div>
 }
 

@@ -1,5 +1,7 @@
 // The page's address, which names the numbered market that's open.
+import browser
 import router
+import widgets/toasts
 import ./branch/numbered
 import ./stop { Stop }
 
@@ -18,5 +20,15 @@ pub fn point_to(open: Stop) {
   match open {
     :branch(market) => router.replace("?market={market.slug()}")
     :main(_) => if slug() is not none { router.replace("/") }
+  }
+}
+
+pub action copy_address() {
+  skip if running
+
+  if await Clipboard.write("{window.origin}{router.url.cut('#').0}") {
+    toasts.show("Link copied.", kind: :success, duration: 3s)
+  } else {
+    toasts.show("This browser wouldn't copy the link, but it's in the address bar.", kind: :error)
   }
 }

@@ -59,3 +59,16 @@ test "an address that has no market in it is left as it is" {
   tab.click("Rush Hour")
   expect tab.address() == "/?supermarket=busy-7" and tab.count(css(".alert")) == 0
 }
+
+test "Copy link copies the whole address of the numbered market that's open" {
+  tab = open_tab("/?market=Busy-04217")
+  tab.click("Copy link")
+  copied = tab.copied() else ""
+  expect copied.starts_with("http") and copied.ends_with("/?market=busy-4217")
+  expect tab.is_visible("Link copied.")
+  helpers.choose_market(tab, "Quiet", "5")
+  tab.click("Copy link")
+  expect tab.copied() == copied.replace("busy-4217", "quiet-5")
+  tab.click("First Train")
+  expect not tab.is_visible("Copy link")
+}
