@@ -40,7 +40,8 @@ fn shapes_as_drawn() -> List<Shape> {
 }
 
 // While the market is on show, the handles are neither drawn nor taken hold of.
-live is_on_show = ride.is_moving or (ride.outcome == :cleared and not @is_back_at_work)
+live is_on_show = ride.is_moving or @awaits_press
+pub live awaits_press = ride.outcome == :cleared and not @is_back_at_work
 
 // A press after a clear ends the show, so that a winning hinge can still be adjusted.
 var is_back_at_work = false

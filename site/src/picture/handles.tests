@@ -130,6 +130,25 @@ test "a tap after a clear does the same, anywhere on a phone's board, though the
   }
 }
 
+test "the line under the toolbar says to click or tap just while a clear hides the handles" {
+  tab = solved_tab()
+  usual: List<Text> = [
+    "Drag the red fan or its hinge. The dashed outline is where its flap will land.",
+  ]
+  for way_back in ["click", "nudge"] {
+    tab.press("t")
+    expect tab.texts(css(".guidance")) == usual
+    press_all(tab, "t h a")
+    expect tab.texts(css(".guidance")) == ["Click or tap the board to adjust your plan."]
+    if way_back == "click" { drag(tab, (13.0, 12.0), (13.0, 12.0)) } else { tab.press("left") }
+    expect shows(tab, ".handles") and tab.texts(css(".guidance")) == usual
+  }
+
+  // A run that doesn't clear the market hides nothing.
+  press_all(tab, "t t")
+  expect verdict(tab).size == 1 and tab.texts(css(".guidance")) == usual
+}
+
 test "a finger can still drag an awning straight after a clear" {
   tab = solved_tab()
   tab.resize(390, 844)
