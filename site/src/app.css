@@ -24,6 +24,7 @@ h1 em { color: var(--primary-text); font-weight: 400 }
 
 nav { display: flex; gap: 0.7rem; background: linear-gradient(#8a755c 0 0) center / 100% 3px no-repeat }
 .station { display: grid; place-items: center; width: 2rem; height: 2rem; padding: 0; border: 2px solid #8a755c; border-radius: 50%; background: var(--card); font-weight: 700; font-size: 0.9rem }
+.station :global(svg) { margin: 0 }
 .station.cleared { background: #1d7440; border-color: #1d7440; color: #fff }
 .station[aria-current="true"] { box-shadow: 0 0 0 2px var(--paper), 0 0 0 5px var(--primary) }
 
@@ -52,6 +53,11 @@ main {
   main { grid-template: "briefing" "stage" "train" "report" / minmax(0, 1fr) }
   .stage { margin-bottom: 0.75rem }
   .findings-pane { contain: none; min-height: 22rem }
+}
+
+@media (orientation: portrait) and (max-width: 56rem) {
+  .briefing p { min-height: 2lh }
+  .page:has(:global(#notice)) .briefing p { visibility: hidden }
 }
 
 /* On a phone held sideways, the controls stand beside the board, and only the tip and the list

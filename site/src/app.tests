@@ -121,10 +121,7 @@ fn expect_all_in_sight(tab: BrowserTab, window: BoundingBox) {
   // There are six awnings, two tools, six to turn and nudge, Undo, Redo, Folded and Send the train.
   controls = tab.bounding_boxes(css(".toolbar :is(button, label), .send"))
   expect controls.size == 18
-  boxes = controls + [board]
-  for i, box in boxes {
-    expect is_within(box, window) and not boxes[..i].any(other => other.overlaps(box))
-  }
+  expect_apart_within(controls + [board], window)
 }
 
 test "a phone held sideways shows the whole board, the toolbar and Send the train" {
@@ -156,9 +153,7 @@ test "at every sideways size it all stays in sight and apart, whatever the page 
             "header button, #board, .toolbar, .guidance, .dispatch button, .findings-pane, .notice"
           )
         )
-        for i, box in boxes {
-          expect is_within(box, window) and not boxes[..i].any(other => other.overlaps(box))
-        }
+        expect_apart_within(boxes, window)
       }
     }
   }
@@ -213,9 +208,85 @@ test "upright phones and desktops have the toolbar under the board, and the titl
   expect tab.bounding_box(css("h1")).width > 100.0
 }
 
+fn packed_on(width: Int, height: Int, has_touch: Bool) -> BrowserTab {
+  tab = open_blank_tab()
+  if has_touch { tab.add_touch_screen() }
+  tab.resize(width, height)
+  tab.visit("/?market=packed-9999")
+  tab
+}
+
+fn expect_apart_within(boxes: [BoundingBox], window: BoundingBox) {
+  for i, box in boxes {
+    expect is_within(box, window) and not boxes[..i].any(other => other.overlaps(box))
+  }
+}
+
+test "sideways, a numbered market shows all nine stops and every control, and can be chosen" {
+  set_time_limit(120s)
+  (width, height) = each((667, 375), (844, 390))
+  (tab, window) = (packed_on(width, height, each(true, false)), window_of(width, height))
+  expect_all_in_sight(tab, window)
+  expect tab.count(css(".station")) == 9
+  parts = "header button, #board, .toolbar, .guidance, .dispatch button, .findings-pane"
+  expect_apart_within(tab.bounding_boxes(css(parts)), window)
+
+  tab.click("Branch line")
+  tab.type("Number", "0")
+  tab.click("Open market")
+  expect_apart_within(tab.bounding_boxes(css("dialog :is(label, button, p)")), window)
+}
+
+test "upright, all nine stops fit the width, and so does the Branch line" {
+  set_time_limit(120s)
+  (width, height) = each((390, 844), (320, 640))
+  tab = packed_on(width, height, true)
+  stops = tab.bounding_boxes(css(".station"))
+  expect stops.size == 9 and not tab.overflows_horizontally(css("html"))
+  expect_apart_within(stops, window_of(width, height))
+  tab.tap("Branch line")
+  expect_apart_within(
+    tab.bounding_boxes(css("dialog :is(label, button)")),
+    window_of(width, height),
+  )
+}
+
+test "upright, the verdict is in sight and clear of the board, and moves nothing" {
+  set_time_limit(120s)
+  (width, height) = each((390, 844), (360, 740), (768, 1024))
+  tab = packed_on(width, height, true)
+  for is_cleared in [false, true] {
+    if is_cleared { solve_by_hints(tab) }
+    tab.scroll_by(css("html"), 0.0, -2000.0)
+    before = tab.bounding_boxes(css("#board, .toolbar, .send"))
+    press_all(tab, "t t")
+    expect tab.bounding_boxes(css("#board, .toolbar, .send")) == before
+    expect tab.is_visible("Next market") == is_cleared
+    boxes = tab.bounding_boxes(css("header button, h2, .notice, #board, .toolbar"))
+    expect tab.count(css(".notice")) == 1
+    expect_apart_within(boxes, window_of(width, height))
+  }
+
+  expect tab.texts(css(".guidance")) == ["Click or tap the board to adjust your plan."]
+  tab.tap(css("#board"))
+  expect tab.texts(css(".guidance"))[0]
+    .ends_with("or its hinge. The dashed outline is where its flap will land.")
+}
+
+test "upright, sending the train from further down the page brings the verdict into sight" {
+  tab = packed_on(375, 560, true)
+  tab.scroll_by(css("html"), 0.0, 400.0)
+  expect tab.bounding_box(css("#board")).y < 0.0
+  press_all(tab, "t t")
+  expect_apart_within(
+    [css(".notice"), css("#board")].map(it => tab.bounding_box(it)),
+    window_of(375, 560),
+  )
+}
+
 test "random clicks and keys never break the page" {
   set_time_limit(120s)
-  open_tab("/").run_random_steps(80)
+  open_tab(each("/", "/?market=busy-7")).run_random_steps(80)
 }
 
 test "only the part of a basket that's in the sun is lit" {

@@ -5,3 +5,8 @@
 
 /* While the train runs, the cloth turns solid and the working lines fade. */
 .on-show { --cloth-opacity: 0.94; --guide-opacity: 0 }
+
+/* Sending the train scrolls to the board, and here that takes in the verdict's place above it. */
+@media (orientation: portrait) and (max-width: 56rem) {
+  #board { scroll-margin-top: 4rem }
+}

@@ -16,6 +16,15 @@
   .notice { animation: none }
 }
 
+/* On an upright phone the verdict goes over the tip, just above the board, so nothing has to move.
+   app.css and board.css have the same query. */
+@media (orientation: portrait) and (max-width: 56rem) {
+  .verdict { inset: auto 0 calc(100% + 4px); justify-items: stretch }
+  .notice { justify-content: space-between; gap: 0.5rem; min-height: 48px; padding: 2px 2px 2px 0.5rem; box-shadow: none; animation: none }
+  .notice p { font-size: 0.85rem; line-height: 1.15 }
+  .notice button { height: 40px; min-height: 0 }
+}
+
 /* Sideways, the board is too small to share, so the verdict goes under it, in place of the tip. */
 @media (orientation: landscape) and (max-width: 1000px) and (max-height: 480px) {
   .dispatch { grid-template-columns: 1fr auto auto; gap: 4px }
