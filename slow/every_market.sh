@@ -14,9 +14,9 @@ import ../site/src/branch/promises { expect_promises_kept, expect_variety, finge
 test "every numbered market is what it should be, and what it has always been" {
   set_time_limit(60m)
   (size, known) = each(
-    (MarketSize.quiet, "e6cf715b12bdb165"),
-    (:busy, "e0d8d7e7b6bff4ed"),
-    (:packed, "f85217352df83d8f"),
+    (MarketSize.quiet, "41e7411dc8479517"),
+    (:busy, "e1de6ddd30dfd746"),
+    (:packed, "0da1984d7d07ba13"),
   )
   row = List.filled_by(last_number, i => market_for(Numbered { size, number: i + 1 }))
   expect_variety(row)

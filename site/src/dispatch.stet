@@ -31,7 +31,9 @@ pub view Dispatch() {
       <Icon name={icons.eraser}/>"Start over"
     </button>
     if game.stop is :branch(_) {
-      <button class="copy-link" on.click={link.copy_address()}><Icon name={icons.link}/>"Copy link"</button>
+      <button class="copy-link" on.click={link.copy_address()}>
+        <Icon name={icons.link}/>"Copy link"
+      </button>
     }
   </div>
 }

@@ -51,7 +51,8 @@ fn recipe_for(size: MarketSize) -> Recipe {
   }
 }
 
-// Drafts are made until the inspection passes one. That one does is tested for every number.
+// Drafts are made until the inspection passes one. slow/every_market.sh shows that this always
+// ends.
 pub fn market_for(wanted: Numbered) -> Market {
   claim result.name == wanted.name()
 

@@ -19,12 +19,12 @@ test "the first and last hundred of each size are what a numbered market should 
 test "a size and a number give the market that they always have" {
   set_time_limit(5m)
   (size, first, known) = each(
-    (MarketSize.quiet, 1, "6c4874dcbc0c5bc6"),
-    (:quiet, 9900, "46fd3679e28513f2"),
-    (:busy, 1, "61d58c0c8daa6839"),
-    (:busy, 9900, "40031388054a411c"),
-    (:packed, 1, "61ed21528b440f75"),
-    (:packed, 9900, "3705d763e31b416b"),
+    (MarketSize.quiet, 1, "657bb8996bdd1056"),
+    (:quiet, 9900, "70d3b49df86fbc01"),
+    (:busy, 1, "e245d8934eb59877"),
+    (:busy, 9900, "b56dbda722172774"),
+    (:packed, 1, "745ee7b7d86486a0"),
+    (:packed, 9900, "4e0cda037095ec48"),
   )
   expect fingerprint(hundred_from(first, size)) == known
 }

@@ -39,17 +39,16 @@ pub fn Draft.with_stall(self, pitch: Pitch, edit rng: Rng) -> Draft? {
   })
 
   post = try rng.choice(post_sites)
-  start = starting_rigging(pitch.cloth, post.center, solution, edit rng)
-  if start.center == solution.center { return none }
   var draft = copy self
   added = @awnings.size
-  draft.awnings.push(Awning { cloth: pitch.cloth, post: post.center, start, solution })
+  draft.awnings.push(Awning { cloth: pitch.cloth, post: post.center, start: solution, solution })
   draft.canopies.push(canopy)
   if pitch.must_slant {
     draft.lampposts.push(try rng.choice(draft.blocking_sites(added)))
   }
 
   draft.baskets += try draft.baskets_for(added, pitch.most_baskets, edit rng)
+  draft.awnings[added].start = try @starting_rigging(pitch, solution, edit rng)
   draft
 }
 
@@ -180,14 +179,24 @@ fn Draft.lamppost_sites(self, awning: Size, is_wanted: fn(Site) -> Bool) -> List
   })
 }
 
-// It's found near its post, all on the board and facing the wrong way.
-fn starting_rigging(cloth: Cloth, post: Point, solution: Rigging, edit rng: Rng) -> Rigging {
-  x = (post.x + rng.between(-3, 3)).clamp(reach, market_width - reach)
-  y = (post.y + rng.between(-3, 3)).clamp(reach, market_height - reach)
-
+// It's found facing the wrong way, and drawn back from the track if the board has room. The marks
+// of a collision there would hide the baskets.
+fn Draft.starting_rigging(self, pitch: Pitch, solution: Rigging, edit rng: Rng) -> Rigging? {
   // A zigzag looks the same after half a turn.
-  turns = if cloth == :zigzag { 1 + 2 * rng.below(2) } else { rng.between(1, 3) }
-  Rigging { center: Point(x, y), turns: (solution.turns + turns) % 4 }
+  wrong = if pitch.cloth == :zigzag { 1 + 2 * rng.below(2) } else { rng.between(1, 3) }
+  turns = (solution.turns + wrong) % 4
+  x = solution.center.x + rng.between(-2, 2)
+
+  var furthest: Rigging? = none
+  for steps in 2..=20 {
+    center = Point(x, solution.center.y + pitch.bank * steps)
+    cloth = pitch.cloth.spread(center, turns)
+    if not is_on_board(cloth) { break }
+    furthest = Rigging { center, turns }
+    if cloth.intersection(@track.ground()).is_empty() { break }
+  }
+
+  furthest
 }
 
 const beyond_the_edges: List<Side> = [
