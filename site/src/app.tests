@@ -89,6 +89,10 @@ test "the help gives the rules and the keys, and keys pressed there don't move a
   tab.click("How to play")
   expect tab.has_text(css("dialog"), "Just touching is fine.")
   expect tab.has_text(css("dialog"), "Select the next awning")
+  for words in ["Branch line", "1 to 9999", "Copy link", "without hints", "Next market"] {
+    expect tab.has_text(css("dialog"), words)
+  }
+
   press_all(tab, "right escape")
   expect tab.count(css("dialog")) == 0 and tab.is_disabled("Undo")
 }

@@ -5,6 +5,7 @@ h2 { margin: 0; font: 700 1.4rem var(--font-heading) }
 .pages > :global(*) { flex: 1 1 17rem; margin: 0 }
 .rules { display: grid; gap: 0.6rem; align-content: start }
 .rules > * { margin: 0 }
+.rules h3 { font: 700 1.05rem var(--font-heading) }
 
 .rules svg { width: 100%; border-radius: var(--radius); background: #ead9b8 }
 .cloth { fill: var(--tint); fill-opacity: 0.6; stroke: var(--tint-dark); stroke-width: 0.2 }

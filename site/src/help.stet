@@ -46,6 +46,17 @@ view Rules() {
     <p>
       "The shoppers step aside, and the train passes over the baskets. They've done this before."
     </p>
+    <h3>"The Branch line"</h3>
+    <p>
+      "The ninth stop has thousands more markets. Choose a size and a number from 1 to 9999. Quiet "
+      "has three awnings, Busy four and Packed six. Each market is the same for everyone, so tell a "
+      "friend its name, or use Copy link."
+    </p>
+    <p>
+      "Each size has a tally of the markets you've cleared. One counts as without hints if you took "
+      "none before you first cleared it, and neither Undo nor Start over takes a hint back. After a "
+      "clear, Next market opens the next number that you haven't cleared."
+    </p>
   </div>
 }
 
