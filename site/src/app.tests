@@ -165,7 +165,12 @@ test "at every sideways size it all stays in sight and apart, whatever the page 
 
 test "with a browser's bars taking some of a sideways screen, every button is still in sight" {
   (width, height) = each((568, 320), (750, 292))
-  tab = rush_hour_on(width, height, true)
+  tab = if each(true, false) {
+    rush_hour_on(width, height, true)
+  } else {
+    packed_on(width, height, true)
+  }
+
   boxes = tab.bounding_boxes(css("header button, #board, .toolbar, .dispatch button"))
   expect boxes.all(box => is_within(box, window_of(width, height)))
 }

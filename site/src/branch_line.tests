@@ -53,7 +53,6 @@ test "keys that are pressed on the Branch line do nothing to the plan or the tra
 }
 
 test "a market can be chosen and played from the keyboard" {
-  test_tabs.browser_only()
   tab = open_tab("/")
   tab.focus("Rush Hour")
   press_all(tab, "tab enter right right tab 4 2 enter")

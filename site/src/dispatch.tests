@@ -20,6 +20,15 @@ test "hints clear a numbered market, and Next market opens the next of its size"
   expect tab.count(css(".station.cleared")) == 0
 }
 
+test "Next market works from the keyboard, and the keys then play the market that it opens" {
+  tab = silent_tab("/?market=quiet-1")
+  solve_by_hints(tab)
+  press_all(tab, "t t")
+  tab.press_in("Next market", "enter")
+  tab.press("r")
+  expect heading(tab) == ["Quiet 2"] and tab.is_enabled("Undo")
+}
+
 test "the last market of a size has the usual verdict, and no Next market" {
   set_time_limit(120s)
   var all_but_one = Ledger()

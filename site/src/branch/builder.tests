@@ -1,3 +1,5 @@
+import ../crowd
+import ../geometry/outline
 import ../rules/rigging { Rigging }
 import ../timetable { Timetable }
 import ./promises { expect_promises_kept, expect_variety, fingerprint }
@@ -39,4 +41,22 @@ test "no plan for a numbered market overflows, and the train stops just when it'
   scene = Scene(market, riggings[..market.awnings.size])
   is_blocked = Timetable(market.track, scene).blocker is not none
   expect is_blocked == faults(scene).any(fault => fault is :on_track(_))
+}
+
+test "in a solved numbered market, the train comes and goes unseen, and meets no shopper" (
+  wanted: Numbered,
+) {
+  set_time_limit(5m)
+  market = market_for(wanted)
+  scene = Scene(market, market.solution())
+  run = Timetable(market.track, scene)
+  for (x, y) in [(0.0, 0.0), (72.0, 0.0), (0.0, 48.0), (72.0, 48.0)] {
+    corner = timetable.position_of(market.track, outline.Vector { x, y })
+    expect run.departure < corner < run.arrival - timetable.train_length
+  }
+
+  for shopper in crowd.gather(market) {
+    nose = timetable.position_of(market.track, shopper.place)
+    expect not outline.is_over(scene.track, shopper.place_when(market, nose))
+  }
 }
