@@ -4,10 +4,11 @@ A puzzle in eight markets and a branch line of thousands more, each with a railw
 
 It's a web page of HTML and SVG, written in Stet. Stet's pages are experimental, and this one has been tried only in Chromium.
 
-    stet run --watch    # serves it at http://127.0.0.1:8080, and needs Node 22.15 or later
-    stet test           # runs the tests, some of them in Chromium
-    stet prove          # proves the claims
-    stet release        # writes the site to site/dist
+    stet run --watch      # serves it at http://127.0.0.1:8080, and needs Node 22.15 or later
+    stet test             # runs the tests, some of them in Chromium
+    stet prove            # proves the claims
+    stet release          # writes the site to site/dist
+    slow/every_market.sh  # checks all 29,997 numbered markets, which takes several minutes
 
 ## How to play
 
@@ -67,27 +68,36 @@ These hold for any market and any plan, at every point with rational coordinates
 - **No fault is missed, however thin, and none is false.** A fault is found just when some point shows it: one inside a basket that's in the sun, one inside a post that isn't under its awning's fixed part, or one inside both a folded awning and something that it has to miss. An awning is found to be unhinged just when it has no hinge with cloth on both sides. (`rules/inspection.stet`, `geometry/helly.stet`)
 - **No faults means no harm.** There are none just when every basket is shaded, every awning is hinged and covers its post, and no folded awning meets the track, a lamppost or another's flap. That's stated apart from the rules for faults, so a slip in those can't hide in it. (`rules/harm.stet`)
 - **Each fault goes under one heading, once,** and a pair of awnings can appear in only one order. A heading has nothing under it just when what it promises, such as that every basket is in the shade, is true. (`topics.stet`)
-- **A run ends as cleared just when the train wasn't stopped and the plan has no fault.** If it was stopped, the outcome has the awning that it was stopped for. Every caller of `note_cleared` has to prove that it holds a plan with no fault for that market. Only that function, two others and the sound switch may write to local storage, and a plan is saved only by the function that also marks it as this tab's own. (`outcome.stet`, `progress.stet`, `app.stet`)
+- **A run ends as cleared just when the train wasn't stopped and the plan has no fault.** If it was stopped, the outcome has the awning that it was stopped for. Every caller of `note_cleared` has to prove that it holds a plan with no fault for that market. Only that function, three others and the sound switch may write to local storage, and a plan is saved only by the function that also marks it as this tab's own. (`outcome.stet`, `progress.stet`, `app.stet`)
 - **A hint is one step.** It gives an awning the solution's place and turn and no hinge, or, if it has those already, just the solution's hinge. Which awning gets the hint, and that there is one, are only tested. (`hints.stet`)
+- **A numbered market has a solution with no fault.** That's checked by the inspection each time that one is laid out, and what's proved is that none is returned unless it passed. That every number gets one is only tested. (`branch/builder.stet`)
+- **The tallies add up.** After any run of hints and clears, the ledger has a market as cleared just when it had a clear, and as without hints just when it had a clear with no hint before it. A tally counts each such market of its size once. Only `note_cleared` and `note_hint` add to the ledger, and only the Hint button's function asks for a hint. That they pass on the right market and the right deed, and that the ledger is saved and read back, are only tested. (`branch/ledger.stet`, `app.stet`)
+- **No uncleared number is skipped.** The ledger's suggestion is the lowest uncleared number of the size, and its next market is the nearest one on, going round. Each is missing only if all 9999 are cleared. (`branch/ledger.stet`)
 
 ## What's only tested
 
 The proofs stop at plain values, so these are left to tests.
 
 - That the page gives the proved functions the plan that's on the board, draws a row and a mark for each fault that they return, words it rightly, and shows the verdict that they reach. The rows and the number of marks are compared with the inspection on 26 plans, two of them with over thirty faults.
-- That those three functions save the right things, which includes that only `note_cleared` adds to the cleared markets, and that changing the plan, even in another tab, calls the train off.
+- That those four functions save the right things, which includes that only `note_cleared` adds to the cleared markets, and that changing the plan, even in another tab, calls the train off.
 - Where the train stops, for which awning, and that it stops just when one is in its way. That uses floats, as does all the drawing.
 - The tables that the claims take as given: that each cloth's panels are convex, and that the 24 directions are evenly spaced.
 - That a drag or a key makes the plan that the player meant, and that a press picks up an awning where it's drawn.
 - That a handle works just when it's in sight, that none hides a post, and when the dashed outline shows. No test reads the screen's pixels. They go by what's on top at a point, by classes and by the style sheets' colors, as does the test that a collision is unlike any stripes.
-- That the board, the toolbar and Send the train fit a sideways phone, at 18 sizes from 667 by 375 to 932 by 430.
+- That the board, the toolbar and Send the train fit a sideways phone, at 18 sizes from 667 by 375 to 932 by 430. On an upright one, that the nine stops fit and the verdict is clear of the board.
 - That Undo and Redo are kept until another tab changes the plan that's on the board.
-- That no plan for the eight markets overflows. Random plans are drawn from all that a player can reach.
+- That no plan overflows. Random plans are drawn from all that a player can reach, for the eight markets and for random numbered ones.
 - That every market can be solved, that hints lead to a solution, and that a hint changes just a hinge only when that awning collides or is badly rigged.
+- That every numbered market is as described above, and is the same as it always was. `stet test` checks numbers 1 to 100 and 9900 to 9999 of each size, and slow/every_market.sh checks them all. Both judge by the game's own rules, and compare with saved fingerprints.
+- Links, the address, the number's field, and that the page shows the ledger's answers. No test makes the browser refuse to copy a link.
 
 The inspection is also compared with a plain model in floats, both ways, for every kind of fault.
 
 A saved plan is checked as it's loaded, and passed over if its size or one of its numbers doesn't fit. That costs none of the other plans, and no cleared market.
+
+The ledger is saved apart from the plans, and is taken on trust too. An entry that can't be read costs only itself, and its market is taken to have had a hint, if that can be made out. A hint is remembered only as well as the browser keeps it. If storage is full, the page says that it couldn't save, and a reload then forgets the hint. The browser's 5 MB has room for the plans of some 10,000 numbered markets.
+
+The slowest numbered market to lay out is Packed 696. It opened in a third of a second in desktop Chromium. That was measured by hand, and not on a phone.
 
 No test listens to the sound.
 
@@ -99,9 +109,12 @@ It's all in site/src.
 |-|-|
 | geometry/ | Exact half-planes, convex regions and their unions, and their outlines for drawing |
 | rules/ | Cloths, hinges, folding, the inspection and the eight markets |
-| gesture, hints, timetable, outcome, topics, crowd, stalls, names | Plain functions that the page is built on |
-| game, ride, progress | The state: the plan, the train's run and what's saved |
+| branch/ | Numbered markets: their names, how they're laid out, and the ledger of hints and clears |
+| gesture, hints, timetable, outcome, topics, crowd, stalls, names, stop | Plain functions that the page is built on |
+| game, ride, progress, link | The state: the plan, the train's run, what's saved and the address |
 | picture/ | The SVG |
-| app, board, toolbar, report, dispatch, help, keys, sound | The page and its controls |
+| app, board, toolbar, report, dispatch, branch_line, help, keys, sound | The page and its controls |
 
-The page uses Stet's look, icons, dialog, tooltips, shortcuts and extra/undo. It leaves out three parts that might seem to fit. extra/zoomable pans by dragging, which here moves cloth and draws hinges. A toast would come and go by itself, but the train's verdict has to last just as long as the plan that it's about. Tabs take the arrow keys, which nudge awnings, so the markets are plain buttons.
+A numbered market is laid out afresh whenever it's opened. So a change to branch/builder, draft or sites, to the list of cloths, or to the rules can change markets that people have shared. The fingerprints are there to catch that, and mustn't be rewritten.
+
+The page uses Stet's look, icons, dialog, toasts, tooltips, shortcuts and extra/undo. It leaves out three parts that might seem to fit. extra/zoomable pans by dragging, which here moves cloth and draws hinges. A toast would come and go by itself, but the train's verdict has to last just as long as the plan that it's about, and "There's no such market." until another is chosen. Tabs take the arrow keys, which nudge awnings, so the markets are plain buttons.
