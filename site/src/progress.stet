@@ -19,7 +19,8 @@ Saved is Json
 
 live store = storage.slot("awnings", Saved {}, from_text: read_saved)
 
-// This has a slot of its own, so that no save of a plan, by any version of the page, can lose a hint.
+// This has a slot of its own, so that no save of a plan, by any version of the page, can lose a
+// hint.
 live ledger_store = storage.slot("awnings-branch-line", Ledger(), from_text: ledger.read_saved)
 pub live branch_line = @ledger_store.value
 
