@@ -23,6 +23,18 @@ On a phone held sideways, which is any window up to 1000 by 480 that's wider tha
 
 The toolbar and the keys can do everything that the pointer can, and "How to play" lists the keys. Hint gives away one step. Your plans and the markets you've cleared are kept in the browser, where the list of cleared markets is taken on trust. Undo doesn't outlast a reload or a change of market.
 
+## The list
+
+A choice at the top of the list sorts it By problem, which is the default, or By awning. The browser remembers it, for all markets and all its tabs. Switching changes nothing else: not the plan, Undo, the train, the verdict or a tally.
+
+By awning, each awning has a heading in its color, in the toolbar's order.
+
+- Under it are the baskets with its color on their rim, then its collisions, then its rigging. They're worded, ordered and found on the board as they are By problem. The heading counts them.
+- An awning has a check mark and "Ready for the train." only when nothing is wrong with it.
+- A problem can concern two awnings, when they fold into each other or share a basket. Rule 5 still holds, so it's listed and counted once, under the one that comes first in the toolbar. The other isn't ready, even if its heading shows 0, and has a line such as "Shares 1 problem, listed under Green boot."
+- Pressing a heading selects its awning, and the selected awning's heading is marked.
+- Where the list scrolls in its own box, selecting an awning brings its heading into view, with as many of its problems as fit. That goes for any way of selecting it, even if it was selected already. The page never scrolls for this, and switching the list selects nothing.
+
 ## The Branch line
 
 The ninth stop has markets numbered from 1 to 9999 in each of three sizes. Quiet has three awnings, Busy four and Packed six. They play as the eight do, each with its own saved plan. A size and a number give the same market to everyone, in this version and in later ones.
