@@ -5,6 +5,9 @@ import ./rules/scene { Scene }
 
 // Returns two awnings for each basket, which are the same one unless the basket is shared.
 pub fn keepers(market: Market) -> List<(Size, Size)> {
+  claim result.size == market.baskets.size
+  claim every pair in result { pair.0 <= pair.1 < market.awnings.size }
+
   solved = Scene(market, market.solution())
   solved.baskets.map(
     basket => keepers_of(solved, basket) else panic("the solution leaves a basket in the sun")

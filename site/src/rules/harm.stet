@@ -84,7 +84,7 @@ proof fn what_shows_is_harm(scene: Scene, fault: Fault, spot: Spot) {
   claim breaks_its_promise(scene, fault)
 }
 
-spec fn shows(scene: Scene, fault: Fault) -> Bool {
+pub spec fn shows(scene: Scene, fault: Fault) -> Bool {
   any spot: Spot { shows_at(scene, fault, spot) }
 }
 
