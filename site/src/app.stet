@@ -22,6 +22,7 @@ claim never uses Storage.set except [
   progress.note_hint,
   progress.note_playing,
   progress.save_plan,
+  report.ListChoice,
   SoundSwitch,
 ]
 

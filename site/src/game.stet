@@ -46,13 +46,6 @@ pub var shows_folded = false
 // The fault whose row in the list is being pointed at, or has the focus.
 pub var spotlight: Fault? = none
 
-// A row that goes is never told that it's been left.
-task forget_spotlight {
-  restart on @faults
-
-  if @spotlight is some(fault) and not @faults.has(fault) { @spotlight = none }
-}
-
 // The plan as this tab last saved it, which is what the history leads back from.
 var own_plan = List<Rigging>()
 

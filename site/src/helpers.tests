@@ -30,6 +30,14 @@ pub fn drag(tab: BrowserTab, from: (F64, F64), to: (F64, F64)) {
 
 pub fn listed_faults(tab: BrowserTab) -> List<Text> { tab.texts(css(".findings li")) }
 
+// The headings By awning, such as "Red fan 4", or "Red fan ✓" for one that has a check mark.
+pub fn awning_headings(tab: BrowserTab) -> List<Text> {
+  tab.texts(css(".of-awning h3 button")).map(title => {
+    tally = ".findings[aria-label='{title}'] .tally"
+    "{title} {tab.texts(css(tally))[0]}{"✓".repeat(tab.count(css("{tally} svg")))}"
+  })
+}
+
 pub fn press_all(tab: BrowserTab, keys: Str) {
   for key in keys.split(' ') { tab.press(key) }
 }

@@ -12,6 +12,11 @@ pub fn awning_name(market: Market, awning: Size) -> Text {
   "{color_of(awning).name} {market.awnings[awning].cloth.name}"
 }
 
+pub fn awning_title(market: Market, awning: Size) -> Text {
+  name = awning_name(market, awning)
+  name[..1].upper_ascii() + name[1..]
+}
+
 pub fn lamppost_letter(lamppost: Size) -> Text { "{Char(u8('A' + lamppost))}" }
 
 pub type Heap = large | medium | small | long

@@ -14,3 +14,23 @@ p { color: var(--muted-foreground) }
 
 .topic-shade ul { display: flex; flex-wrap: wrap; gap: 0.25rem; margin-inline-start: 0.45rem; padding: 0.15rem 0.5rem; border-inline-start: 2px solid var(--tone) }
 .topic-shade li { margin: 0; border: 1px solid color-mix(in srgb, var(--tone) 40%, transparent); border-radius: 1rem }
+
+.segmented { display: flex }
+.segmented button { flex: 1 }
+
+.findings.of-awning, .of-awning .topic-shade { --tone: var(--tint) }
+.of-awning .tally { --tone: var(--problem) }
+.of-awning.clear .tally { --tone: var(--fine) }
+
+/* The whole of an awning's heading can be pressed, and the selected one is ringed in its color. */
+.of-awning h3 { position: relative; padding: 0.2rem 0.3rem 0.2rem 0.4rem; border-radius: 0.5rem; color: var(--foreground) }
+.of-awning h3::before { content: ""; width: 0.9rem; height: 0.9rem; border-radius: 0.25rem; background: var(--tint) }
+.of-awning h3 button { font: inherit }
+.of-awning h3 button::after { content: ""; position: absolute; inset: 0 }
+.of-awning h3:hover { background: color-mix(in srgb, var(--tint) 12%, transparent) }
+.of-awning h3:has([aria-pressed="true"]) { background: color-mix(in srgb, var(--tint) 22%, transparent); outline: 2px solid var(--tint); outline-offset: -2px }
+
+@media (orientation: landscape) and (max-width: 1000px) and (max-height: 480px) {
+  .segmented { margin-bottom: -0.5rem }
+  .segmented button { height: 28px; min-height: 0 }
+}

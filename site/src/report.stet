@@ -1,12 +1,41 @@
-// The list of what's still wrong, in each of the two arrangements.
+// The list of what's still wrong, by problem or by awning.
 import icons { Icon }
+import json { Json }
+import storage
+import ./checklist
 import ./game
 import ./names
+import ./rules/inspection { Fault }
+import ./stalls
 import ./topics { Topic, faults_about }
+
+table Listing | label: Str {
+  by_problem  | "By problem"
+  by_awning   | "By awning"
+}
+
+Listing is Json
+
+live listing = storage.slot("awnings-list", Listing.by_problem)
 
 pub view Report() {
   <div class="report">
-    for topic in Topic.all { <Findings topic={topic}/> }
+    <ListChoice/>
+    match @listing.value {
+      :by_problem => for topic in Topic.all { <Findings topic={topic}/> }
+      :by_awning => <ByAwning/>
+    }
+  </div>
+}
+
+// These are buttons, since radio buttons and tabs would take the arrow keys, which nudge awnings.
+pub view ListChoice() {
+  <div class="segmented" role="group" aria-label="List">
+    for choice in Listing.all {
+      <button aria-pressed={@listing.value == choice} on.click={@listing.set(choice)}>
+        {choice.label}
+      </button>
+    }
   </div>
 }
 
@@ -25,28 +54,85 @@ view Findings(topic: Topic) {
         :rigging => <Icon name={icons.wrench}/>
       }
       {topic.title}
-      <span class="tally">
-        if @faults.is_empty() { <Icon name={icons.check}/> } else { "{@faults.size}" }
-      </span>
+      <Tally count={@faults.size} is_clear={@faults.is_empty()}/>
     </h3>
     if @faults.is_empty() {
       <p>{topic.all_clear}</p>
     } else {
-      if topic == :shade { <p>"These are in the sun:"</p> }
-      <ul>
-        for fault in @faults key fault {
-          <li on.pointerenter={game.shine_on(fault)} on.pointerleave={game.shine_on(none)}>
-            <button
-              class="plain"
-              on.click={game.shine_on(fault)}
-              on.focus={game.shine_on(fault)}
-              on.blur={game.shine_on(none)}
-            >
-              {names.describe(game.market, fault)}
-            </button>
-          </li>
-        }
-      </ul>
+      <Lines topic={topic} faults={@faults}/>
     }
   </section>
+}
+
+view ByAwning() {
+  live keepers = stalls.keepers(game.market)
+
+  for i in 0..game.plan.size { <AwningFindings awning={i} keepers={@keepers}/> }
+}
+
+view AwningFindings(awning: Size, keepers: [(Size, Size)]) {
+  live title = names.awning_title(game.market, awning)
+  live faults = checklist.faults_under(awning, keepers, game.faults)
+  live is_ready = checklist.is_ready(awning, keepers, game.faults)
+
+  <section
+    class="findings of-awning tint-{names.color_of(awning).name}"
+    class.clear={@is_ready}
+    aria-label={@title}
+  >
+    <h3>
+      <button class="plain" aria-pressed={game.selected == awning} on.click={game.select(awning)}>
+        {@title}
+      </button>
+      <Tally count={@faults.size} is_clear={@is_ready}/>
+    </h3>
+    if @is_ready { <p>"Ready for the train."</p> }
+    for topic in Topic.all {
+      listed = faults_about(topic, @faults)
+      if not listed.is_empty() {
+        <div class="topic-{topic.name}"><Lines topic={topic} faults={listed}/></div>
+      }
+    }
+    for earlier in 0..awning {
+      shared = checklist.shared_count(awning, earlier, keepers, game.faults)
+      if shared > 0 {
+        <p>
+          "Shares {shared.with_noun("problem")}, listed under "
+          "{names.awning_title(game.market, earlier)}."
+        </p>
+      }
+    }
+  </section>
+}
+
+view Tally(count: Size, is_clear: Bool) {
+  <span class="tally">
+    if is_clear { <Icon name={icons.check}/> } else { "{count}" }
+  </span>
+}
+
+view Lines(topic: Topic, faults: [Fault]) {
+  if topic == :shade { <p>"These are in the sun:"</p> }
+  <ul>
+    for fault in faults key fault { <Line fault={fault}/> }
+  </ul>
+}
+
+view Line(fault: Fault) {
+  // A line that goes is never told that it's been left.
+  task forget_spotlight {
+    on_exit(() => if game.spotlight == fault { game.shine_on(none) })
+    await until false
+  }
+
+  <li on.pointerenter={game.shine_on(fault)} on.pointerleave={game.shine_on(none)}>
+    <button
+      class="plain"
+      on.click={game.shine_on(fault)}
+      on.focus={game.shine_on(fault)}
+      on.blur={game.shine_on(none)}
+    >
+      {names.describe(game.market, fault)}
+    </button>
+  </li>
 }

@@ -1,7 +1,10 @@
 import random
-import test_tabs { BrowserTab, css, open_tab }
+import test_tabs { BrowserTab, css, open_tab, wait }
 import ./geometry/grid { Point }
-import ./helpers { listed_faults, press_all, solve_by_hints, tab_with }
+import ./helpers {
+  awning_headings, corners, hold, listed_faults, press_all, silent_tab, solve_by_hints, tab_with,
+  verdict,
+}
 import ./rules/inspection { faults }
 import ./rules/market { Market }
 import ./rules/markets { markets }
@@ -12,7 +15,7 @@ with test_tabs
 
 // The lines under a heading, which is found by the name that the player sees.
 fn lines_under(tab: BrowserTab, title: Str) -> List<Text> {
-  tab.texts(css(".findings[aria-label={title}] :is(p, li)"))
+  tab.texts(css(".findings[aria-label='{title}'] :is(p, li)"))
 }
 
 test "all sixteen of the baskets that start in the sun at Rush Hour are listed" {
@@ -57,6 +60,33 @@ fn expect_every_fault_once(market: Market, plan: List<Rigging>) {
   }
 
   expect tab.count(css(".findings li")) == found.size and tab.count(css(".mark")) == found.size
+  expect_same_lines_by_awning(tab, market)
+}
+
+// This goes by what the player sees: the names in a line By problem, and the colors on a rim.
+fn expect_same_lines_by_awning(tab: BrowserTab, market: Market) {
+  awnings = List.filled_by(market.awnings.size, i => i)
+  lines = listed_faults(tab).map(line => {
+    concerned = awnings.filter(i => if line.ends_with(".") {
+      line.contains(names.awning_name(market, i))
+    } else {
+      tab.count(css("[data-produce={line}] .tint-{names.color_of(i).name}")) > 0
+    })
+
+    (copy line, concerned)
+  })
+
+  tab.click("By awning")
+  expect listed_faults(tab).size == lines.size
+  headings = awning_headings(tab)
+  for i in awnings {
+    title = names.awning_title(market, i)
+    own = lines.filter(it => it.1[0] == i).map(it => it.0)
+    is_ready = not lines.any(it => it.1.has(i))
+    expect tab.texts(css(".findings[aria-label='{title}'] li")) == own
+    expect headings[i] == if is_ready { "{title} ✓" } else { "{title} {own.size}" }
+    expect lines_under(tab, title).has("Ready for the train.") == is_ready
+  }
 }
 
 // Opening a page is slow, so this takes three plans for each market, and not the usual hundreds.
@@ -76,6 +106,7 @@ test "the page lists and marks just the faults that a plan has" {
 }
 
 test "the longest lists are shown in full" {
+  set_time_limit(120s)
   market = markets[7]
 
   // Heaped on the track, every pair of awnings clashes. Unhinged in a corner, none is on its post.
@@ -117,7 +148,9 @@ test "a basket that's listed can be found on the board from the keyboard" {
   tab = open_tab("/")
   tab.press("right")
   tab.focus("Start over")
-  tab.press("tab")
+
+  // The first two stops are the choice of list.
+  press_all(tab, "tab tab tab")
   expect tab.count(css(".lit .sun")) == 1
 }
 
@@ -148,7 +181,7 @@ test "Tab reaches every line, and picks out the same mark as pointing at it does
   })
 
   tab.hover(css("h1"))
-  tab.focus("Start over")
+  tab.focus("By awning")
   for mark in pointed_at {
     tab.press("tab")
     expect lit_mark(tab) == mark
@@ -177,4 +210,175 @@ test "a line that's tapped is picked out until the board is touched" {
   expect tab.count(css(".lit, .dimmed")) == 0
   tab.tap(css("li", text: "beans"))
   expect tab.count(css(".lit .sun")) == 1
+}
+
+fn marked_headings(tab: BrowserTab) -> List<Text> { tab.texts(css("h3 [aria-pressed=true]")) }
+
+fn chosen_list(tab: BrowserTab) -> List<Text> {
+  tab.texts(css("[aria-label=List] [aria-pressed=true]"))
+}
+
+test "First Train opens by problem, and can be listed by awning" {
+  tab = open_tab("/")
+  expect chosen_list(tab) == ["By problem"] and awning_headings(tab).is_empty()
+  expect tab.texts(css(".tally")) == ["6", "1", "2"]
+  tab.click("By awning")
+  expect chosen_list(tab) == ["By awning"] and marked_headings(tab) == ["Red fan"]
+  expect awning_headings(tab) == ["Red fan ✓", "Blue skirt 4", "Green kite 5"]
+  expect lines_under(tab, "Red fan") == ["Ready for the train."]
+  expect lines_under(tab, "Blue skirt") == [
+    "These are in the sun:",
+    "coconuts",
+    "beans",
+    "guavas",
+    "The blue skirt needs a hinge across it.",
+  ]
+  expect lines_under(tab, "Green kite") == [
+    "These are in the sun:",
+    "chilies",
+    "limes",
+    "cabbages",
+    "The green kite is in the train's way.",
+    "The green kite needs a hinge across it.",
+  ]
+  expect tab.count(css(".findings")) == 3
+  expect tab.count(css(".findings.tint-red + .findings.tint-blue + .findings.tint-green")) == 1
+}
+
+test "Packed 9999's problems go under six awnings, and are found on the board as before" {
+  set_time_limit(120s)
+  tab = open_tab("/?market=packed-9999")
+  longans = css("li", text: "longans")
+  tab.hover(longans)
+  basket = lit_mark(tab)
+
+  tab.click("By awning")
+  expect awning_headings(tab) == [
+    "Red fan 4", "Blue sail 4", "Green skirt 6", "Orange zigzag 3", "Purple boot 5", "Teal arrow 6",
+  ]
+  expect lines_under(tab, "Teal arrow") == [
+    "These are in the sun:",
+    "mangosteens",
+    "longans",
+    "The teal arrow hits lamppost F.",
+    "The teal arrow hits lamppost H.",
+    "The fixed part of the teal arrow doesn't cover its post.",
+    "The teal arrow needs a hinge across it.",
+  ]
+  tab.hover(longans)
+  expect lit_mark(tab) == basket
+  tab.hover(css("h1"))
+  tab.focus("Teal arrow")
+  expect tab.count(css(".lit")) == 0
+  press_all(tab, "tab tab")
+  expect lit_mark(tab) == basket
+}
+
+test "pressing a heading selects its awning, and the mark follows the selection" {
+  set_time_limit(120s)
+  tab = open_tab("/?market=busy-4217")
+  tab.click("By awning")
+  cloths = ["red", "blue", "green", "orange"].map(color => ".tint-{color} .fixed .cloth")
+  before = cloths.map(cloth => corners(tab, cloth))
+  if each(true, false) { tab.click("Green arrow") } else { tab.press_in("Green arrow", "enter") }
+  expect marked_headings(tab) == ["Green arrow"] and tab.is_disabled("Undo")
+  expect tab.attribute("Select the green arrow", "aria-pressed") == "true"
+  tab.press("r")
+  expect List.filled_by(4, i => corners(tab, cloths[i]) != before[i]) == [false, false, true, false]
+  tab.press("n")
+  expect marked_headings(tab) == ["Orange zigzag"]
+}
+
+test "switching the list leaves the train, the verdict, the plan and Undo alone" {
+  set_time_limit(120s)
+  tab = silent_tab("/?market=busy-4217")
+  tab.set_frame_rate(10)
+  tab.click("Hint")
+  saved = ["awnings", "awnings-branch-line"].map(key => tab.stored(:local, key))
+  tab.click("Send the train")
+  tab.click("By awning")
+  expect tab.is_visible("Skip ahead") and verdict(tab).is_empty()
+  wait(20s)
+  expect verdict(tab) == ["The train had to stop for the red skirt."]
+  tab.click("By problem")
+  expect verdict(tab) == ["The train had to stop for the red skirt."]
+  expect ["awnings", "awnings-branch-line"].map(key => tab.stored(:local, key)) == saved
+  tab.click("Undo")
+  expect tab.is_disabled("Start over") and tab.is_disabled("Undo")
+}
+
+test "the choice of list is remembered, for all markets" {
+  set_time_limit(120s)
+  tab = open_tab("/")
+  tab.click("By awning")
+  helpers.choose_market(tab, "Quiet", "1")
+  tab.reload()
+  expect helpers.heading(tab) == ["Quiet 1"]
+  expect chosen_list(tab) == ["By awning"] and awning_headings(tab).size == 3
+  tab.click("By problem")
+  tab.reload()
+  expect chosen_list(tab) == ["By problem"] and awning_headings(tab).is_empty()
+  expect ["Open", "Folded", "Rigging"].all(title => not lines_under(tab, title).is_empty())
+}
+
+test "the list can be switched when storage is full, or holds a choice that can't be read" {
+  tab = open_tab("/")
+  tab.store(:local, "awnings-list", `"by_color"`)
+  tab.reload()
+  expect chosen_list(tab) == ["By problem"]
+  tab.set_storage_full(each(true, false))
+  tab.click("By awning")
+  expect awning_headings(tab).size == 3
+}
+
+test "the list is switched by keyboard, and the arrows still nudge from there" {
+  tab = open_tab("/")
+  tab.focus("Hint")
+  press_all(tab, "tab tab {each("enter", "space")}")
+  expect chosen_list(tab) == ["By awning"] and tab.is_disabled("Undo")
+  tab.press("left")
+  expect chosen_list(tab) == ["By awning"] and tab.is_enabled("Undo")
+  press_all(tab, "shift+tab enter")
+  expect chosen_list(tab) == ["By problem"]
+}
+
+test "a line isn't left picked out when the list is switched from under it" {
+  set_time_limit(120s)
+  (tab, other) = (open_tab("/"), open_tab("/"))
+  for choice in ["By awning", "By problem"] {
+    tab.focus("beans")
+    expect tab.count(css(".lit")) == 1
+    other.click(choice)
+    expect chosen_list(tab) == [choice] and tab.count(css(".lit, .dimmed")) == 0
+  }
+}
+
+test "by awning, the list follows a drag" {
+  tab = open_tab("/")
+  tab.click("By awning")
+  hold(tab, (60.0, 6.0), (59.0, 12.0))
+  expect awning_headings(tab) == ["Red fan ✓", "Blue skirt 4", "Green kite 2"]
+  tab.press("escape")
+  expect awning_headings(tab) == ["Red fan ✓", "Blue skirt 4", "Green kite 5"]
+}
+
+test "two awnings that fold into each other are listed once, and neither is ready" {
+  var plan = markets[7].solution()
+  plan[2] = plan[2].moved(Point(3, 0))
+  tab = tab_with(markets[7], plan)
+  tab.click("By awning")
+  expect lines_under(tab, "Green sail")
+    .has("The green sail and the purple swallow fold into each other.")
+  expect awning_headings(tab)[4] == "Purple swallow 0"
+  expect lines_under(tab, "Purple swallow") == ["Shares 1 problem, listed under Green sail."]
+}
+
+test "a shared basket in the sun is listed once, and neither of its awnings is ready" {
+  var plan = markets[2].solution()
+  plan[2] = markets[2].awnings[2].start
+  tab = tab_with(markets[2], plan)
+  tab.click("By awning")
+  expect lines_under(tab, "Green boot").has("mackerel")
+  expect awning_headings(tab)[3] == "Orange fan 0"
+  expect lines_under(tab, "Orange fan") == ["Shares 1 problem, listed under Green boot."]
 }

@@ -3,8 +3,8 @@ import test_tabs { BrowserTab, css, open_tab, wait }
 import ./branch/builder
 import ./branch/numbered
 import ./helpers {
-  choose_market, clear_through, heading, listed_faults, open_branch_line, press_all, silent_tab,
-  solve_by_hints, verdict,
+  awning_headings, choose_market, clear_through, heading, listed_faults, open_branch_line,
+  press_all, silent_tab, solve_by_hints, verdict,
 }
 import ./rules/markets { markets }
 
@@ -18,10 +18,12 @@ fn press_times(tab: BrowserTab, times: Int, forward: Str, back: Str) {
   }
 }
 
-// Keys in the solution of the numbered market that's open, which has to be as it starts.
-fn solve_by_hand(tab: BrowserTab) {
+// Keys in the solution of the numbered market that's open, for the awnings from `first` on. Those
+// have to be as they start.
+fn solve_by_hand(tab: BrowserTab, first: Size = 0) {
   market = builder.market_for(numbered.from_name(heading(tab)[0]) else panic("it has no number"))
   for i, awning in market.awnings {
+    if i < first { continue }
     (start, goal) = (awning.start, awning.solution)
     hinge = goal.hinge else panic("a solution has no hinge")
     tab.click(css(".swatch:nth-child({i + 1})"))
@@ -203,4 +205,30 @@ test "an earlier save still opens, and the verdict for all eight belongs to thos
   clear(tab)
   expect tab.texts(css(".verdict button")) == ["Next market"]
     and tab.count(css(".station.cleared")) == 8
+}
+
+test "by awning, each heading follows its awning to a clear, which is tallied as ever" {
+  set_time_limit(120s)
+  tab = silent_tab("/?market=busy-4217")
+  tab.click("By awning")
+  others: List<Text> = ["Blue sail 5", "Green arrow 4", "Orange zigzag 5"]
+  expect awning_headings(tab) == ["Red skirt 4"] + others
+  sun_line = css(".findings[aria-label='Red skirt'] p", text: "These are in the sun:")
+  expect tab.is_visible(sun_line)
+
+  press_all(tab, "r right")
+  press_times(tab, 10, "down", "up")
+  expect awning_headings(tab)[0] == "Red skirt 2" and not tab.is_visible(sun_line)
+  tab.click("Hint")
+  expect awning_headings(tab) == ["Red skirt ✓"] + others
+
+  solve_by_hand(tab, first: 1)
+  expect awning_headings(tab) == ["Red skirt ✓", "Blue sail ✓", "Green arrow ✓", "Orange zigzag ✓"]
+  expect tab.texts(css(".findings p")) == List.filled(4, "Ready for the train.")
+  clear(tab)
+  for choice in ["By problem", "By awning"] {
+    tab.click(choice)
+    expect verdict(tab) == [clear_through]
+    expect tallies(tab) == [zero, "1 cleared, 0 without hints", zero]
+  }
 }
