@@ -1,5 +1,7 @@
 import test_tabs { BoundingBox, BrowserTab, css, open_blank_tab, open_tab, wait }
-import ./helpers { corners, is_within, listed_faults, press_all, solve_by_hints }
+import ./helpers {
+  awning_headings, corners, drag, is_within, listed_faults, press_all, solve_by_hints,
+}
 
 with test_tabs
 
@@ -293,9 +295,95 @@ test "upright, sending the train from further down the page brings the verdict i
   )
 }
 
+fn shows_heading(tab: BrowserTab, title: Str, window: BoundingBox) -> Bool {
+  box = tab.bounding_box(css(".findings[aria-label='{title}'] h3"))
+  is_within(box, tab.bounding_box(css(".findings-pane"))) and is_within(box, window)
+}
+
+test "selecting an awning brings its heading into the list's box, and moves nothing else" {
+  set_time_limit(120s)
+  (width, height, has_touch) = each((1366, 768, false), (667, 375, true), (667, 375, false))
+  (tab, window) = (packed_on(width, height, has_touch), window_of(width, height))
+  board = tab.bounding_box(css("#board"))
+  expect is_within(tab.bounding_box("By awning"), tab.bounding_box(css(".findings-pane")))
+  if has_touch { tab.tap("By awning") } else { tab.click("By awning") }
+  expect not shows_heading(tab, "Teal arrow", window)
+  tab.click("Select the teal arrow")
+  expect shows_heading(tab, "Teal arrow", window) and not shows_heading(tab, "Red fan", window)
+  for title in ["Red fan", "Blue sail", "Green skirt", "Orange zigzag", "Purple boot"] {
+    tab.press("n")
+    expect shows_heading(tab, title, window) and tab.bounding_box(css("#board")) == board
+  }
+
+  expect_all_in_sight(tab, window)
+}
+
+test "every other way of selecting an awning brings its heading into view too" {
+  set_time_limit(120s)
+  (width, height) = each((1366, 768), (667, 375))
+  (tab, window) = (packed_on(width, height, false), window_of(width, height))
+  tab.click("By awning")
+
+  // A press on the teal arrow shows all of its problems, if there's room.
+  drag(tab, (59.0, 7.0), (59.0, 7.0))
+  expect shows_heading(tab, "Teal arrow", window)
+  (teal, pane) = (css(".findings.tint-teal"), css(".findings-pane"))
+  expect is_within(tab.bounding_box(teal), tab.bounding_box(pane)) == (height == 768)
+
+  // It's selected again, once the list has been scrolled away from it.
+  tab.scroll_by(pane, 0.0, -2000.0)
+  expect not shows_heading(tab, "Teal arrow", window)
+  tab.click("Select the teal arrow")
+  expect shows_heading(tab, "Teal arrow", window)
+
+  // The third hint goes on to the red fan.
+  for _ in 0..3 { tab.click("Hint") }
+  expect shows_heading(tab, "Red fan", window)
+
+  // A stroke from the ground goes to the purple boot.
+  expect not shows_heading(tab, "Purple boot", window)
+  drag(tab, (45.5, 42.0), (66.0, 44.0))
+  expect shows_heading(tab, "Purple boot", window)
+
+  tab.click("Rush Hour")
+  first = tab.texts(css(".of-awning h3 button"))[0]
+  expect shows_heading(tab, first, window)
+}
+
+test "the page never scrolls to a heading, upright or in a short window" {
+  set_time_limit(120s)
+  (width, height) = each((390, 844), (1280, 430))
+  tab = packed_on(width, height, width == 390)
+  if width == 390 { tab.tap("By awning") } else { tab.click("By awning") }
+  tab.scroll_by(css("html"), 0.0, -2000.0)
+  board = tab.bounding_box(css("#board"))
+  if width == 390 { tab.tap("Select the teal arrow") } else { press_all(tab, "n n n n n") }
+  expect tab.attribute("Teal arrow", "aria-pressed") == "true"
+  expect tab.bounding_box(css("#board")) == board and not tab.overflows_horizontally(css("html"))
+  expect shows_heading(tab, "Teal arrow", window_of(width, height)) == (width == 1280)
+}
+
+test "by problem, selecting an awning doesn't scroll the list, and nor does switching it" {
+  tab = packed_on(667, 375, false)
+  choice = tab.bounding_box("By awning")
+  tab.click("Select the teal arrow")
+  expect tab.bounding_box("By awning") == choice
+  tab.click("By awning")
+  expect tab.bounding_box("By awning") == choice
+  tab.reload()
+  expect tab.bounding_box("By awning") == choice and awning_headings(tab).size == 6
+}
+
 test "random clicks and keys never break the page" {
   set_time_limit(120s)
   open_tab(each("/", "/?market=busy-7")).run_random_steps(80)
+}
+
+test "random clicks and keys never break the page that's listed by awning" {
+  set_time_limit(120s)
+  tab = open_tab("/?market=packed-9999")
+  tab.click("By awning")
+  tab.run_random_steps(60)
 }
 
 test "only the part of a basket that's in the sun is lit" {

@@ -40,6 +40,10 @@ pub live scene = Scene(@market, @plan)
 pub live faults = inspection.faults(@scene)
 
 pub var selected: Size = 0
+
+// How often an awning has been selected, even one that was selected already.
+pub var selections = 0
+
 pub var tool = Tool.move
 pub var shows_folded = false
 
@@ -59,7 +63,8 @@ task forget_history {
 pub fn open_market(chosen: Stop) {
   @came_by_bad_link = false
   if chosen == @stop { return }
-  (@drag, @selected, @tool, @shows_folded) = (none, 0, :move, false)
+  (@drag, @tool, @shows_folded) = (none, :move, false)
+  select(0)
   @history.clear()
   @stop = chosen
   progress.note_playing(@market)
@@ -68,7 +73,7 @@ pub fn open_market(chosen: Stop) {
 
 pub fn shine_on(fault: Fault?) { @spotlight = fault }
 
-pub fn select(awning: Size) { @selected = awning }
+pub fn select(awning: Size) { (@selected, @selections) = (awning, @selections + 1) }
 
 pub fn pick_up(new_tool: Tool) { @tool = new_tool }
 
@@ -120,7 +125,7 @@ pub fn start_over() { settle(@market.starting_plan()) }
 pub fn give_hint() {
   hint = hints.next_hint(@market, @settled, @selected) else return
   progress.note_hint(@market)
-  @selected = hint.awning
+  select(hint.awning)
   rerig(hint.rigging)
 }
 
@@ -155,13 +160,14 @@ pub fn grab(place: Vector, handle: Grip?, shapes: [Shape]) {
 
 // Selects the awning at a place, if there is one. A drag from bare ground draws, with either tool.
 fn grip_on_cloth(place: Vector, shapes: [Shape]) -> Grip {
-  @selected = gesture.awning_at(shapes, @selected, place) else return :pen(@selected)
+  awning = gesture.awning_at(shapes, @selected, place) else return :pen(@selected)
+  select(awning)
   if @tool == :move { :cloth(@selected) } else { :pen(@selected) }
 }
 
 pub fn drag_to(place: Vector) {
   if edit @drag is some(held) { held.to = place }
-  if @pending is some(change) { @selected = change.awning }
+  if @pending is some(change) and change.awning != @selected { select(change.awning) }
 }
 
 pub fn let_go() {

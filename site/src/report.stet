@@ -1,4 +1,5 @@
 // The list of what's still wrong, by problem or by awning.
+import browser
 import icons { Icon }
 import json { Json }
 import storage
@@ -17,6 +18,31 @@ table Listing | label: Str {
 Listing is Json
 
 live listing = storage.slot("awnings-list", Listing.by_problem)
+
+// The room that's left between an awning's section and the edge of the list's box, in pixels.
+const scroll_margin = 6.0
+
+task reveal_selected {
+  restart on game.selections
+
+  await next_draw()
+  if game.selections > 0 and @listing.value == :by_awning {
+    scroll_list_to(".of-awning:has([aria-pressed=true])")
+  }
+}
+
+// Shows all of a section, or else its top. `scroll_into_view` would move the page as well. Where
+// the list doesn't scroll in its own box, this does nothing.
+fn scroll_list_to(selector: Str) {
+  pane = document.element("div.findings-pane")
+  box = pane.get_bounding_client_rect()
+  section = document.element(selector).get_bounding_client_rect()
+
+  // A short window cuts off some of the box.
+  top = max(box.top, 0.0) + scroll_margin
+  bottom = min(box.bottom, F64(Window.size().1)) - scroll_margin
+  pane.scroll_by(top: min(section.top - top, max(section.bottom - bottom, 0.0)))
+}
 
 pub view Report() {
   <div class="report">
