@@ -95,6 +95,7 @@ test "the help gives the rules and the keys, and keys pressed there don't move a
     expect tab.has_text(css("dialog"), words)
   }
 
+  expect tab.has_text(css("dialog"), "choose By problem, or By awning")
   press_all(tab, "right escape")
   expect tab.count(css("dialog")) == 0 and tab.is_disabled("Undo")
 }

@@ -46,6 +46,11 @@ view Rules() {
     <p>
       "The shoppers step aside, and the train passes over the baskets. They've done this before."
     </p>
+    <p>
+      "The list says what's still wrong. At its top, choose By problem, or By awning to work on one "
+      "at a time. Press an awning's heading to select it. A problem that two share is listed under "
+      "the first, and neither is ready until it's put right."
+    </p>
     <h3>"The Branch line"</h3>
     <p>
       "The ninth stop has thousands more markets. Choose a size and a number from 1 to 9999. Quiet "
