@@ -79,8 +79,9 @@ These hold for any market and any plan, at every point with rational coordinates
 - **A fold is a mirror image.** A hinge divides an awning into its fixed part and its flap, and the folded flap is the open one's mirror image. The formula for that image is proved to be a reflection. (`rules/canopy.stet`, `geometry/side.stet`)
 - **No fault is missed, however thin, and none is false.** A fault is found just when some point shows it: one inside a basket that's in the sun, one inside a post that isn't under its awning's fixed part, or one inside both a folded awning and something that it has to miss. An awning is found to be unhinged just when it has no hinge with cloth on both sides. (`rules/inspection.stet`, `geometry/helly.stet`)
 - **No faults means no harm.** There are none just when every basket is shaded, every awning is hinged and covers its post, and no folded awning meets the track, a lamppost or another's flap. That's stated apart from the rules for faults, so a slip in those can't hide in it. (`rules/harm.stet`)
-- **Each fault goes under one heading, once,** and a pair of awnings can appear in only one order. A heading has nothing under it just when what it promises, such as that every basket is in the shade, is true. (`topics.stet`)
-- **A run ends as cleared just when the train wasn't stopped and the plan has no fault.** If it was stopped, the outcome has the awning that it was stopped for. Every caller of `note_cleared` has to prove that it holds a plan with no fault for that market. Only that function, three others and the sound switch may write to local storage, and a plan is saved only by the function that also marks it as this tab's own. (`outcome.stet`, `progress.stet`, `app.stet`)
+- **By problem, each fault goes under one heading, once,** and a pair of awnings can appear in only one order. A heading has nothing under it just when what it promises, such as that every basket is in the shade, is true. (`topics.stet`)
+- **By awning, each fault goes under just one of the market's awnings, and an awning is ready just when nothing is wrong with it.** That is, it's hinged and covers its post, every basket with its color is shaded, and folded, it misses the track, the lampposts and the other flaps, and its flap misses the other fixed parts. That's stated apart from the rules for faults too. Which colors a basket has, which of two awnings lists a shared fault, the order of the lines and the count in "Shares 1 problem" are only tested. (`checklist.stet`)
+- **A run ends as cleared just when the train wasn't stopped and the plan has no fault.** If it was stopped, the outcome has the awning that it was stopped for. Every caller of `note_cleared` has to prove that it holds a plan with no fault for that market. Only that function, three others, the sound switch and the choice of list may write to local storage, and a plan is saved only by the function that also marks it as this tab's own. (`outcome.stet`, `progress.stet`, `app.stet`)
 - **A hint is one step.** It gives an awning the solution's place and turn and no hinge, or, if it has those already, just the solution's hinge. Which awning gets the hint, and that there is one, are only tested. (`hints.stet`)
 - **A numbered market has a solution with no fault.** That's checked by the inspection each time that one is laid out, and what's proved is that none is returned unless it passed. That every number gets one is only tested. (`branch/builder.stet`)
 - **The tallies add up.** After any run of hints and clears, the ledger has a market as cleared just when it had a clear, and as without hints just when it had a clear with no hint before it. A tally counts each such market of its size once. Only `note_cleared` and `note_hint` add to the ledger, and only the Hint button's function asks for a hint. That they pass on the right market and the right deed, and that the ledger is saved and read back, are only tested. (`branch/ledger.stet`, `app.stet`)
@@ -90,7 +91,8 @@ These hold for any market and any plan, at every point with rational coordinates
 
 The proofs stop at plain values, so these are left to tests.
 
-- That the page gives the proved functions the plan that's on the board, draws a row and a mark for each fault that they return, words it rightly, and shows the verdict that they reach. The rows and the number of marks are compared with the inspection on 26 plans, two of them with over thirty faults.
+- That the page gives the proved functions the plan that's on the board, draws a row and a mark for each fault that they return, words it rightly, and shows the verdict that they reach. The rows and the number of marks are compared with the inspection on 26 plans, two of them with over thirty faults. On the same plans, the list by awning is compared with the list by problem and the rims that are drawn.
+- That the choice of list is remembered and changes nothing else, and that a selected awning's heading comes into view while the page stays still.
 - That those four functions save the right things, which includes that only `note_cleared` adds to the cleared markets, and that changing the plan, even in another tab, calls the train off.
 - Where the train stops, for which awning, and that it stops just when one is in its way. That uses floats, as does all the drawing.
 - The tables that the claims take as given: that each cloth's panels are convex, and that the 24 directions are evenly spaced.
@@ -122,11 +124,11 @@ It's all in site/src.
 | geometry/ | Exact half-planes, convex regions and their unions, and their outlines for drawing |
 | rules/ | Cloths, hinges, folding, the inspection and the eight markets |
 | branch/ | Numbered markets: their names, how they're laid out, and the ledger of hints and clears |
-| gesture, hints, timetable, outcome, topics, crowd, stalls, names, stop | Plain functions that the page is built on |
+| gesture, hints, timetable, outcome, topics, checklist, crowd, stalls, names, stop | Plain functions that the page is built on |
 | game, ride, progress, link | The state: the plan, the train's run, what's saved and the address |
 | picture/ | The SVG |
 | app, board, toolbar, report, dispatch, branch_line, help, keys, sound | The page and its controls |
 
 A numbered market is laid out afresh whenever it's opened. So a change to branch/builder, draft or sites, to the list of cloths, or to the rules can change markets that people have shared. The fingerprints are there to catch that, and mustn't be rewritten.
 
-The page uses Stet's look, icons, dialog, toasts, tooltips, shortcuts and extra/undo. It leaves out three parts that might seem to fit. extra/zoomable pans by dragging, which here moves cloth and draws hinges. A toast would come and go by itself, but the train's verdict has to last just as long as the plan that it's about, and "There's no such market." until another is chosen. Tabs take the arrow keys, which nudge awnings, so the markets are plain buttons.
+The page uses Stet's look, icons, dialog, toasts, tooltips, shortcuts and extra/undo. It leaves out three parts that might seem to fit. extra/zoomable pans by dragging, which here moves cloth and draws hinges. A toast would come and go by itself, but the train's verdict has to last just as long as the plan that it's about, and "There's no such market." until another is chosen. Tabs take the arrow keys, which nudge awnings, so the markets and the choice of list are plain buttons.
