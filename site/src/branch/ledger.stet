@@ -60,6 +60,7 @@ pub fn ledger_after(deeds: [(Numbered, Deed)], market: Numbered) -> Ledger {
 
   var ledger = Ledger()
   for done, (subject, deed) in deeds {
+    // The claims hold of the deeds so far.
     invariant ledger.is_cleared(market) == deeds[..done].has((market, :clear))
     invariant ledger.is_cleared_without_hints(market)
       == has_clear_before_any_hint(deeds[..done], market)
