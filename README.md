@@ -73,19 +73,25 @@ Where the brief was silent, the page decides as follows.
 
 ## What's proved
 
-These hold for any market and any plan, at every point with rational coordinates. They cover calls that return, so they don't rule out a panic from an overflow. "Inside" a shape leaves out its edges, and the seams between an awning's panels. A point on one of those still counts as shaded or covered.
+The rules below hold for any market and any plan, with two gaps that they all share:
+
+- They're about the answers that are worked out, and not about the page. That the page asks about the plan on the board, and then shows and saves those answers, is only tested.
+- They say that an answer is right, and not that there always is one. That nothing panics, as from an overflow, is only tested.
+
+A "fault" is one problem on the list, and a "point" is any place whose coordinates are fractions. "Inside" a shape leaves out its edges, and the seams between an awning's panels. A point on one of those still counts as shaded or covered.
 
 - **The shapes that are judged are the player's.** Each awning is its own cloth, moved and turned as the plan says. Its hinge is the plan's line, and the middle of its post is on the fixed side, with a tie settled as above. Baskets, lampposts and posts are octagons 4, 3 and 2 steps wide, where the market has them. The track reaches from 4.95 to 5 steps each side of its middle line. (`rules/scene.stet`, `market.stet`, `rigging.stet`, `cloth.stet`)
-- **A fold is a mirror image.** A hinge divides an awning into its fixed part and its flap, and the folded flap is the open one's mirror image. The formula for that image is proved to be a reflection. (`rules/canopy.stet`, `geometry/side.stet`)
+- **A fold is a mirror image.** A hinge divides an awning into its fixed part and its flap, and the folded flap is the open one's mirror image. Each point lands straight across the hinge, and just as far from it. (`rules/canopy.stet`, `geometry/side.stet`)
 - **No fault is missed, however thin, and none is false.** A fault is found just when some point shows it: one inside a basket that's in the sun, one inside a post that isn't under its awning's fixed part, or one inside both a folded awning and something that it has to miss. An awning is found to be unhinged just when it has no hinge with cloth on both sides. (`rules/inspection.stet`, `geometry/helly.stet`)
-- **No faults means no harm.** There are none just when every basket is shaded, every awning is hinged and covers its post, and no folded awning meets the track, a lamppost or another's flap. That's stated apart from the rules for faults, so a slip in those can't hide in it. (`rules/harm.stet`)
-- **By problem, each fault goes under one heading, once,** and a pair of awnings can appear in only one order. A heading has nothing under it just when what it promises, such as that every basket is in the shade, is true. (`topics.stet`)
-- **By awning, each fault goes under just one of the market's awnings, and an awning is ready just when nothing is wrong with it.** That is, it's hinged and covers its post, every basket with its color is shaded, and folded, it misses the track, the lampposts and the other flaps, and its flap misses the other fixed parts. That's stated apart from the rules for faults too. Which colors a basket has, which of two awnings lists a shared fault, the order of the lines and the count in "Shares 1 problem" are only tested. (`checklist.stet`)
-- **A run ends as cleared just when the train wasn't stopped and the plan has no fault.** If it was stopped, the outcome has the awning that it was stopped for. Every caller of `note_cleared` has to prove that it holds a plan with no fault for that market. Only that function, three others, the sound switch and the choice of list may write to local storage, and a plan is saved only by the function that also marks it as this tab's own. (`outcome.stet`, `progress.stet`, `app.stet`)
+- **No faults means no harm.** There are none just when every basket is shaded, every awning is hinged and covers its post, and no folded awning meets the track, a lamppost or another's flap. This is a second check, which doesn't use the definition of a fault. (`rules/harm.stet`)
+- **By problem, each fault goes under one heading, once.** Two awnings that fold into each other are one fault. A heading has nothing under it just when what it promises, such as that every basket is in the shade, is true. (`topics.stet`)
+- **By awning, each fault goes under just one of the market's awnings, and an awning is ready just when nothing is wrong with it.** That is, it's hinged and covers its post, every basket with its color is shaded, and folded, it misses the track, the lampposts and the other flaps, and its flap misses the other fixed parts. Which colors a basket has, which of two awnings lists a shared fault, the order of the lines and the count in "Shares 1 problem" are only tested. (`checklist.stet`)
+- **A run ends as cleared just when the train wasn't stopped and the plan has no fault.** Whether the train has to stop, and for which awning, is only tested. The outcome is proved to name the awning that was found. (`outcome.stet`)
+- **Recording a clear takes a plan for that market with no fault.** That's proved of `note_cleared`. Five other places may save: those for a hint, a plan, the last market, the sound and the choice of list. That none of them records a clear is only tested. (`progress.stet`, `app.stet`)
 - **A hint is one step.** It gives an awning the solution's place and turn and no hinge, or, if it has those already, just the solution's hinge. Which awning gets the hint, and that there is one, are only tested. (`hints.stet`)
 - **A numbered market has a solution with no fault.** That's checked by the inspection each time that one is laid out, and what's proved is that none is returned unless it passed. That every number gets one is only tested. (`branch/builder.stet`)
-- **The tallies add up.** After any run of hints and clears, the ledger has a market as cleared just when it had a clear, and as without hints just when it had a clear with no hint before it. A tally counts each such market of its size once. Only `note_cleared` and `note_hint` add to the ledger, and only the Hint button's function asks for a hint. That they pass on the right market and the right deed, and that the ledger is saved and read back, are only tested. (`branch/ledger.stet`, `app.stet`)
-- **No uncleared number is skipped.** The ledger's suggestion is the lowest uncleared number of the size, and its next market is the nearest one on, going round. Each is missing only if all 9999 are cleared. (`branch/ledger.stet`)
+- **The tallies add up.** After any run of hints and clears, a market counts as cleared just when it had a clear, and as without hints just when it had a clear with no hint before it. It counts once, in its own size's tally. That each hint and each clear is recorded, against the right market, is only tested. (`branch/ledger.stet`)
+- **No uncleared number is skipped.** The number that's suggested is the lowest uncleared one of the size, and the next market is the nearest uncleared one on, going round. One is always found, unless all 9999 are cleared. (`branch/ledger.stet`)
 
 ## What's only tested
 
@@ -93,7 +99,7 @@ The proofs stop at plain values, so these are left to tests.
 
 - That the page gives the proved functions the plan that's on the board, draws a row and a mark for each fault that they return, words it rightly, and shows the verdict that they reach. The rows and the number of marks are compared with the inspection on 26 plans, two of them with over thirty faults. On the same plans, the list by awning is compared with the list by problem and the rims that are drawn.
 - That the choice of list is remembered and changes nothing else, and that a selected awning's heading comes into view while the page stays still.
-- That those four functions save the right things, which includes that only `note_cleared` adds to the cleared markets, and that changing the plan, even in another tab, calls the train off.
+- That plans, hints, clears and the last market are saved rightly, and that changing the plan, even in another tab, calls the train off.
 - Where the train stops, for which awning, and that it stops just when one is in its way. That uses floats, as does all the drawing.
 - The tables that the claims take as given: that each cloth's panels are convex, and that the 24 directions are evenly spaced.
 - That a drag or a key makes the plan that the player meant, and that a press picks up an awning where it's drawn.
@@ -103,13 +109,13 @@ The proofs stop at plain values, so these are left to tests.
 - That no plan overflows. Random plans are drawn from all that a player can reach, for the eight markets and for random numbered ones.
 - That every market can be solved, that hints lead to a solution, and that a hint changes just a hinge only when that awning collides or is badly rigged.
 - That every numbered market is as described above, and is the same as it always was. `stet test` checks numbers 1 to 100 and 9900 to 9999 of each size, and slow/every_market.sh checks them all. Both judge by the game's own rules, and compare with saved fingerprints.
-- Links, the address, the number's field, and that the page shows the ledger's answers. No test makes the browser refuse to copy a link.
+- Links, the address, the number's field, and that the page shows the tallies and the suggested numbers. No test makes the browser refuse to copy a link.
 
 The inspection is also compared with a plain model in floats, both ways, for every kind of fault.
 
 A saved plan is checked as it's loaded, and passed over if its size or one of its numbers doesn't fit. That costs none of the other plans, and no cleared market.
 
-The ledger is saved apart from the plans, and is taken on trust too. An entry that can't be read costs only itself, and its market is taken to have had a hint, if that can be made out. A hint is remembered only as well as the browser keeps it. If storage is full, the page says that it couldn't save, and a reload then forgets the hint. The browser's 5 MB has room for the plans of some 10,000 numbered markets.
+The ledger, which records the numbered markets' hints and clears, is saved apart from the plans, and is taken on trust too. An entry that can't be read costs only itself, and its market is taken to have had a hint, if that can be made out. A hint is remembered only as well as the browser keeps it. If storage is full, the page says that it couldn't save, and a reload then forgets the hint. The browser's 5 MB has room for the plans of some 10,000 numbered markets.
 
 The slowest numbered market to lay out is Packed 696. It opened in a third of a second in desktop Chromium. That was measured by hand, and not on a phone.
 
