@@ -36,3 +36,37 @@ I played the released page in Chromium, with its mouse, keys and emulated touch,
 - Keys and the right button during a drag, letting go off the board, Caps Lock, and double clicks on headings.
 - Links with capitals, forty leading zeros, signs, bad escapes, huge numbers and two markets.
 - A hint taken in another tab, and coming Back to the page after another tab has cleared a market.
+
+## 2027-01-09, a second look, of 314b498
+
+The code is the same as above, so those two bugs are still there. I looked where that review didn't, again at the released page in Chromium. Touch, the stylus, high contrast and the slow processor were all emulated.
+
+### Bug
+
+**1. After a clear, a stylus's tap that wobbles moves an awning, and the verdict goes.**
+
+- Input: with nothing saved, open First Train at 390 by 844. Press Hint four times, send the train, and let it clear the market. The page says "Click or tap the board to adjust your plan." Tap the blue skirt at (38, 35) with a stylus, which slips 3 pixels to the right before it lifts.
+- Right: the handles come back, and the plan and the verdict stay. README.md says so, and that the tap "may wobble by up to 8 pixels". The same tap by a finger does that.
+- Seen: the skirt moves from (38, 31) to (39, 31), the guavas are in the sun, and that plan is saved. The verdict goes, and Next market with it. Undo brings back the plan but not the verdict. The market stays cleared.
+- It also happens at 412 by 915, and with a slip of 6 pixels at 820 by 1180 and 1180 by 820. A mouse's click that slips does the same.
+
+### For the owner to decide
+
+- **While the train runs, a finger's tap gets no allowance for wobble.** In First Train, solved, at 390 by 844 or 667 by 375, a tap on the blue skirt that slips 3 pixels moves it and calls the train off.
+- **On an upright phone, Skip ahead may not be where Send the train was.** In First Train, solved, at 390 by 844, scroll to the foot of the page and tap Send the train. The page jumps 140 pixels. A second tap at the same place, half a second later, presses Nudge down, which spoils the plan and calls the train off. A quick double tap does no harm.
+- **The market that reopens is the last one opened, and not the last one played.** Open Lamplighter, open a link to Busy 4217 in another tab, and close that. Solve Lamplighter and reload, and the page is at Busy 4217. No plan is lost.
+- **Some collisions show no checks,** though README.md says that a collision is marked with them. One with a lamppost has only a red ring, like a post that isn't covered, as with all six at the start of Packed 9999. And a flap can hit the track beyond the board's edge, where its checks are out of sight. In The Slant, solved, give the red swallow a hinge through (6, 24) and (3, 28).
+- **In high contrast (forced colors), a cleared stop looks like any other.** With a dark theme, the open stop's number is black on near black. By awning, the headings lose their colors.
+- **A slow phone may take over a second to open a market,** which was the Branch line ticket's limit. Packed 696, the slowest, took 0.4 seconds here, 1.8 with the processor slowed four times, and 2.6 at six times. README.md says that no phone was measured.
+- **Large text doesn't fit a sideways phone.** With the browser's font at 24 pixels, at 667 by 375, most of Start over is outside the window, and By awning is cut off.
+- **The letter keys may need a Latin layout.** The R key, sent as a Russian keyboard sends it, did nothing. The toolbar still has every command.
+
+### What else I tried, and found right
+
+- All 29,997 numbered markets, laid out by the page's JavaScript (`stet test --js`), have the fingerprints in slow/every_market.sh, which checks only native code.
+- The drawing, on 8,000 random plans in 20 markets. Each corner of a drawn flap had its mirror image on the dashed outline, and each hem enclosed the same area as its cloth. Nothing panicked.
+- Saves of up to 9,000 plans and clears, or 4.5 MB. The tally was right, the page opened in under a second, and a nudge took 0.15 seconds at most.
+- With storage blocked altogether, a market can be played and cleared, its hint counts, and the page says that it couldn't save.
+- Double clicks on Send the train and on each dialog's Close, and quick double taps on Open market. None pressed what lay beneath, even where that was Hint or another stop.
+- The keys, after the focused button is disabled or removed, after each dialog, and from the Folded switch. Enter held down on Send the train.
+- Turning the phone during a drag, lifting a finger off the board's edge, and odd text in the number's field.
