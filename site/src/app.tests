@@ -1,6 +1,6 @@
-import test_tabs { BoundingBox, BrowserTab, css, open_blank_tab, open_tab, wait }
+import test_tabs { BoundingBox, BrowserTab, css, open_tab, wait }
 import ./helpers {
-  awning_headings, corners, drag, is_within, listed_faults, press_all, solve_by_hints,
+  awning_headings, corners, drag, is_within, listed_faults, press_all, solve_by_hints, tab_on,
 }
 
 with test_tabs
@@ -107,12 +107,8 @@ test "the page fits a phone" {
   expect not tab.overflows_horizontally(css("html"))
 }
 
-// A touch screen has larger buttons.
 fn rush_hour_on(width: Int, height: Int, has_touch: Bool) -> BrowserTab {
-  tab = open_blank_tab()
-  if has_touch { tab.add_touch_screen() }
-  tab.resize(width, height)
-  tab.visit("/")
+  tab = tab_on("/", width, height, has_touch)
   tab.click("Rush Hour")
   tab
 }
@@ -221,11 +217,7 @@ test "upright phones and desktops have the toolbar under the board, and the titl
 }
 
 fn packed_on(width: Int, height: Int, has_touch: Bool) -> BrowserTab {
-  tab = open_blank_tab()
-  if has_touch { tab.add_touch_screen() }
-  tab.resize(width, height)
-  tab.visit("/?market=packed-9999")
-  tab
+  tab_on("/?market=packed-9999", width, height, has_touch)
 }
 
 fn expect_apart_within(boxes: [BoundingBox], window: BoundingBox) {

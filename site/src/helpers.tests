@@ -1,5 +1,5 @@
 import json { Json }
-import test_tabs { BoundingBox, BrowserTab, css, open_tab }
+import test_tabs { BoundingBox, BrowserTab, css, open_blank_tab, open_tab }
 import ./rules/market { Market }
 import ./rules/rigging { Rigging }
 
@@ -88,4 +88,53 @@ pub fn choose_market(tab: BrowserTab, size: Str, number: Str) {
   tab.click(size)
   tab.type("Number", number)
   tab.click("Open market")
+}
+
+// A touch screen has larger buttons.
+pub fn tab_on(address: Str, width: Int, height: Int, has_touch: Bool) -> BrowserTab {
+  tab = open_blank_tab()
+  if has_touch { tab.add_touch_screen() }
+  tab.resize(width, height)
+  tab.visit(address)
+  tab
+}
+
+// The wheel is turned over the board, since over the list it might scroll only that.
+pub fn scroll_to_foot(tab: BrowserTab) { tab.scroll_by(css("#board"), 0.0, 5000.0) }
+
+// Page tests have no stylus.
+pub type Pointer = mouse | finger
+
+// These take a place on the market's grid.
+pub fn Pointer.press(self, tab: BrowserTab, x: F64, y: F64) {
+  match self {
+    :mouse => {
+      tab.point_at(css("#board"), x, y)
+      tab.pointer_down()
+    }
+    :finger => tab.finger_down(css("#board"), x, y)
+  }
+}
+
+pub fn Pointer.move(self, tab: BrowserTab, x: F64, y: F64) {
+  match self {
+    :mouse => tab.point_at(css("#board"), x, y)
+    :finger => tab.finger_move(css("#board"), x, y)
+  }
+}
+
+pub fn Pointer.lift(self, tab: BrowserTab) {
+  match self {
+    :mouse => tab.pointer_up()
+    :finger => tab.finger_up()
+  }
+}
+
+// How much of a step of the grid a pixel is.
+pub fn pixel_on(tab: BrowserTab) -> F64 { 72.0 / tab.bounding_box(css("#board")).width }
+
+// Whether First Train's blue skirt is centered here, and turned as it starts.
+pub fn has_skirt_at(tab: BrowserTab, x: Int, y: Int) -> Bool {
+  corners(tab, "#cloth-1 path")
+    == ["{x - 7} {y - 9}", "{x - 7} {y + 9}", "{x + 7} {y - 5}", "{x + 7} {y + 5}"].sorted()
 }
