@@ -1,4 +1,5 @@
-import test_tabs { BrowserTab, css }
+import random
+import test_tabs { BrowserTab, css, open_tab }
 import ./helpers {
   Pointer, awning_headings, has_skirt_at, listed_faults, pixel_on, scroll_to_foot, tab_on,
 }
@@ -50,4 +51,60 @@ test "at the foot of the page, nudges, Undo and hints leave the board where it i
   click_and_expect_still(tab, "Undo", 11)
   click_and_expect_still(tab, "Hint", 4)
   expect listed_faults(tab) == []
+}
+
+// A real click or a key would first scroll the button into sight.
+fn press_unseen(tab: BrowserTab, button: Str) {
+  if tab.is_enabled(button) { tab.fire_event(button, "click") }
+}
+
+// Three of these have the list under the board, two have it beside, and two are sideways phones.
+const windows = [
+  (390, 844), (820, 1200), (880, 490), (920, 500), (1280, 430), (667, 375), (568, 320),
+]
+
+test "no change to the plan moves a board that's in sight, however little of it is" {
+  set_time_limit(120s)
+  seed = each(0..28)
+  var rng = random.new(seed)
+  (width, height) = windows[seed % windows.size]
+  address = ["/", "/?market=packed-9999", "/?market=quiet-1"][seed % 3]
+  (tab, other) = (tab_on(address, width, height, seed % 2 == 0), open_tab(address))
+  press_unseen(tab, if seed < 14 { "By awning" } else { "By problem" })
+
+  // The page goes down to its foot, or until only a strip of the board is left.
+  unscrolled = tab.bounding_box(css("#board"))
+  tab.scroll_by(css("#board"), 0.0, unscrolled.y + unscrolled.height - [10.0, 150.0][rng.below(2)])
+  board = tab.bounding_box(css("#board"))
+  expect board.y + board.height > 0.0
+
+  // Hints take the list from its longest to its shortest.
+  for _ in 0..12 {
+    press_unseen(if seed % 4 == 3 { other } else { tab }, "Hint")
+    expect tab.bounding_box(css("#board")) == board
+  }
+
+  expect listed_faults(tab) == []
+  for _ in 0..8 {
+    match rng.below(4) {
+      0 => press_unseen(tab, ["Start over", "Hint", "Undo", "Redo"][rng.below(4)])
+      1 => helpers.press_all(tab, ["n up", "down", "h e", "a r"][rng.below(4)])
+      else => drag_at_random(tab, edit rng)
+    }
+
+    expect tab.bounding_box(css("#board")) == board
+  }
+}
+
+fn drag_at_random(tab: BrowserTab, edit rng: random.Rng) {
+  board = tab.bounding_box(css("#board"))
+  top = max(-board.y * pixel_on(tab), 0.0) + 0.2
+  pointer = Pointer.all[rng.below(2)]
+  for step in 0..3 {
+    (x, y) = (2.0 + 68.0 * rng.float(), top + (47.8 - top) * rng.float())
+    if step == 0 { pointer.press(tab, x, y) } else { pointer.move(tab, x, y) }
+    expect tab.bounding_box(css("#board")) == board
+  }
+
+  pointer.lift(tab)
 }
