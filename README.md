@@ -15,6 +15,7 @@ It's a web page of HTML and SVG, written in Stet. Stet's pages are experimental,
 - Drag an awning to move it, and press R to turn it. A basket's rim has the color of the awning that it's meant for.
 - Draw a hinge by dragging across an awning, starting on the ground, or starting anywhere with the Hinge tool. Slide it by its middle, and tilt it by a knob. A dashed outline shows where the flap will land, and stays while a stopped train keeps the flap folded. A stroke goes to the awning that it crosses most, and in a tie to the selected one. A hinge is always drawn on the open cloth, even where the flap is folded away.
 - A handle works just when you can see it, so not while it's off the board or behind the verdict. The knobs, the slider and the bar go while the train runs and once it has cleared the market, and a press then acts as if they weren't there. After a clear, a click or a tap on the board brings them back, and leaves the plan and the verdict as they were. That tap may wobble by up to 8 pixels. Until then, the line under the toolbar says to click or tap.
+- While any of the board is in sight, no change to the plan moves it in the window. If the list gets shorter, the page keeps blank room at its foot, which goes as you scroll back up.
 - No handle hides a post. A knob or a slider that's at one grows, and shows round it.
 - The list beside the board says what's still wrong. Point at a line, or reach it with Tab, to find it on the board. A collision is marked in black and yellow checks.
 - A market is cleared when the train gets through with nothing on the list. It stays cleared, whatever then becomes of its plan.
@@ -99,6 +100,7 @@ The proofs stop at plain values, so these are left to tests.
 
 - That the page gives the proved functions the plan that's on the board, draws a row and a mark for each fault that they return, words it rightly, and shows the verdict that they reach. The rows and the number of marks are compared with the inspection on 26 plans, two of them with over thirty faults. On the same plans, the list by awning is compared with the list by problem and the rims that are drawn.
 - That the choice of list is remembered and changes nothing else, and that a selected awning's heading comes into view while the page stays still.
+- That the board stays still while the plan changes, in seven windows and with both lists. Page tests have no scroll bars, so it was checked by hand that none comes or goes and resizes the board.
 - That plans, hints, clears and the last market are saved rightly, and that changing the plan, even in another tab, calls the train off.
 - Where the train stops, for which awning, and that it stops just when one is in its way. That uses floats, as does all the drawing.
 - The tables that the claims take as given: that each cloth's panels are convex, and that the 24 directions are evenly spaced.
@@ -133,7 +135,7 @@ It's all in site/src.
 | gesture, hints, timetable, outcome, topics, checklist, crowd, stalls, names, stop | Plain functions that the page is built on |
 | game, ride, progress, link | The state: the plan, the train's run, what's saved and the address |
 | picture/ | The SVG |
-| app, board, toolbar, report, dispatch, branch_line, help, keys, sound | The page and its controls |
+| app, board, toolbar, report, foot, dispatch, branch_line, help, keys, sound | The page and its controls |
 
 A numbered market is laid out afresh whenever it's opened. So a change to branch/builder, draft or sites, to the list of cloths, or to the rules can change markets that people have shared. The fingerprints are there to catch that, and mustn't be rewritten.
 

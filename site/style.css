@@ -13,6 +13,12 @@
 
 html, body { background: var(--paper) }
 
+/* A scroll bar that came and went with the plan would change the board's size. On a sideways phone
+   that size goes by the window alone. */
+@media not ((orientation: landscape) and (max-width: 1000px) and (max-height: 480px)) {
+  html { overflow-y: scroll }
+}
+
 /* Each awning's color, shared by its cloth, its post and its button. */
 .tint-red { --tint: #dd3b30; --tint-dark: #8e1c15 }
 .tint-blue { --tint: #2673d3; --tint-dark: #143f7c }

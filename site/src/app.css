@@ -61,7 +61,7 @@ main {
 }
 
 /* On a phone held sideways, the controls stand beside the board, and only the tip and the list
-   scroll. toolbar.css, dispatch.css, report.css and help.css have the same query. */
+   scroll. style.css, toolbar.css, dispatch.css, report.css and help.css have the same query. */
 @media (orientation: landscape) and (max-width: 1000px) and (max-height: 480px) {
   .page {
     --board-height: min(100dvh - 96px, (100vw - 300px) / 1.5);

@@ -6,6 +6,7 @@ import ./board { Board }
 import ./branch/ledger { Ledger }
 import ./branch_line { BranchLine }
 import ./dispatch { Dispatch, Verdict }
+import ./foot { Foot }
 import ./game
 import ./help { Help }
 import ./hints
@@ -57,6 +58,7 @@ view Page() {
       <div class="dispatch-pane"><Dispatch/></div>
       <div class="findings-pane"><Report/></div>
     </main>
+    <Foot/>
     <BranchLine/>
     <toasts.ToastList/>
     <tooltips.Tooltips/>

@@ -1,7 +1,8 @@
 import random
 import test_tabs { BrowserTab, css, open_tab }
+import ./geometry/outline { Vector }
 import ./helpers {
-  Pointer, awning_headings, has_skirt_at, listed_faults, pixel_on, scroll_to_foot, tab_on,
+  Pointer, awning_headings, has_skirt_at, listed_faults, pixel_at, scroll_to_foot, tab_on,
 }
 
 with test_tabs
@@ -20,9 +21,10 @@ test "at the foot of the page, a dragged awning stays under a pointer that wobbl
   (pointer, wobbles) = (each(Pointer.mouse, Pointer.finger), each(1..=3))
   tab = first_train_at_foot(width, height, pointer == :finger)
   board = tab.bounding_box(css("#board"))
-  pointer.press(tab, 34.0, 38.0)
+  goal = pixel_at(tab, 38.0, 31.0)
+  pointer.press(tab, pixel_at(tab, 34.0, 38.0))
   for wobble in 0..=wobbles {
-    pointer.move(tab, 38.0 + F64(wobble % 2) * pixel_on(tab), 31.0)
+    pointer.move(tab, Vector { ..goal, x: goal.x + F64(wobble % 2) })
     expect tab.bounding_box(css("#board")) == board
     expect has_skirt_at(tab, 38, 31) and awning_headings(tab)[1] == "Blue skirt 2"
   }
@@ -98,13 +100,35 @@ test "no change to the plan moves a board that's in sight, however little of it 
 
 fn drag_at_random(tab: BrowserTab, edit rng: random.Rng) {
   board = tab.bounding_box(css("#board"))
-  top = max(-board.y * pixel_on(tab), 0.0) + 0.2
+  (top, bottom) = (max(board.y, 0.0) + 1.0, board.y + board.height - 1.0)
   pointer = Pointer.all[rng.below(2)]
   for step in 0..3 {
-    (x, y) = (2.0 + 68.0 * rng.float(), top + (47.8 - top) * rng.float())
-    if step == 0 { pointer.press(tab, x, y) } else { pointer.move(tab, x, y) }
+    x = pixel_at(tab, 2.0 + 68.0 * rng.float(), 0.0).x
+    pixel = Vector { x, y: top + (bottom - top) * rng.float() }
+    if step == 0 { pointer.press(tab, pixel) } else { pointer.move(tab, pixel) }
     expect tab.bounding_box(css("#board")) == board
   }
 
   pointer.lift(tab)
+}
+
+// How far above the bottom of the window the page ends, once it's scrolled as far as it will go.
+fn room_at_foot(tab: BrowserTab, height: F64) -> F64 {
+  tab.scroll_by(css(".toolbar"), 0.0, 5000.0)
+  page = tab.bounding_box(css(".page"))
+  height - page.y - page.height
+}
+
+test "the room at the foot goes when the page is scrolled up, or the phone is turned" {
+  set_time_limit(120s)
+  tab = first_train_at_foot(390, 844, true)
+  for _ in 0..4 { press_unseen(tab, "Hint") }
+  expect room_at_foot(tab, 844.0) > 30.0
+  if each(true, false) {
+    tab.scroll_by(css(".toolbar"), 0.0, -100.0)
+    expect room_at_foot(tab, 844.0).is_near(0.0, 1.0)
+  } else {
+    tab.resize(844, 390)
+    expect room_at_foot(tab, 390.0) == 0.0
+  }
 }

@@ -1,5 +1,6 @@
 import json { Json }
 import test_tabs { BoundingBox, BrowserTab, css, open_blank_tab, open_tab }
+import ./geometry/outline { Vector }
 import ./rules/market { Market }
 import ./rules/rigging { Rigging }
 
@@ -105,21 +106,23 @@ pub fn scroll_to_foot(tab: BrowserTab) { tab.scroll_by(css("#board"), 0.0, 5000.
 // Page tests have no stylus.
 pub type Pointer = mouse | finger
 
-// These take a place on the market's grid.
-pub fn Pointer.press(self, tab: BrowserTab, x: F64, y: F64) {
+// These take a pixel of the window. A step that's aimed at the board would first scroll to it.
+pub fn Pointer.press(self, tab: BrowserTab, pixel: Vector) {
+  page = tab.bounding_box(css("html"))
   match self {
     :mouse => {
-      tab.point_at(css("#board"), x, y)
+      self.move(tab, pixel)
       tab.pointer_down()
     }
-    :finger => tab.finger_down(css("#board"), x, y)
+    :finger => tab.finger_down(css("html"), pixel.x - page.x, pixel.y - page.y)
   }
 }
 
-pub fn Pointer.move(self, tab: BrowserTab, x: F64, y: F64) {
+pub fn Pointer.move(self, tab: BrowserTab, pixel: Vector) {
+  page = tab.bounding_box(css("html"))
   match self {
-    :mouse => tab.point_at(css("#board"), x, y)
-    :finger => tab.finger_move(css("#board"), x, y)
+    :mouse => tab.point_at(css("html"), pixel.x - page.x, pixel.y - page.y)
+    :finger => tab.finger_move(css("html"), pixel.x - page.x, pixel.y - page.y)
   }
 }
 
@@ -130,8 +133,11 @@ pub fn Pointer.lift(self, tab: BrowserTab) {
   }
 }
 
-// How much of a step of the grid a pixel is.
-pub fn pixel_on(tab: BrowserTab) -> F64 { 72.0 / tab.bounding_box(css("#board")).width }
+// Where a place on the market's grid is in the window.
+pub fn pixel_at(tab: BrowserTab, x: F64, y: F64) -> Vector {
+  board = tab.bounding_box(css("#board"))
+  Vector { x, y }.times(board.width / 72.0).plus(Vector { x: board.x, y: board.y })
+}
 
 // Whether First Train's blue skirt is centered here, and turned as it starts.
 pub fn has_skirt_at(tab: BrowserTab, x: Int, y: Int) -> Bool {
