@@ -1,5 +1,8 @@
 import test_tabs { BrowserTab, css, open_tab, wait }
-import ./helpers { corners, drag, hold, listed_faults, press_all }
+import ./helpers {
+  Pointer, clear_through, corners, drag, has_skirt_at, hold, listed_faults, pixel_at, press_all,
+  solved_first_train, verdict,
+}
 
 with test_tabs
 
@@ -160,4 +163,42 @@ test "a press picks up an awning just where its cloth is drawn, whatever has fol
       expect (tab.count(css(".selected.tint-red")) == 1) == is_on_cloth
     }
   }
+}
+
+test "after a clear, a press that slips brings the handles back, and only a second one drags" {
+  set_time_limit(120s)
+  (width, height, slip) = each((390, 844, 3.0), (820, 1180, 6.0), (1366, 768, 7.0))
+  pointer = each(Pointer.mouse, Pointer.finger)
+  tab = solved_first_train(width, height, pointer == :finger)
+  press_all(tab, "t t")
+  pointer.slip(tab, pixel_at(tab, 38.0, 35.0), slip, 0.0)
+  expect has_skirt_at(tab, 38, 31) and tab.is_visible(css(".handles"))
+  expect verdict(tab) == [clear_through] and tab.is_visible("Next market")
+
+  pointer.slip(tab, pixel_at(tab, 38.0, 35.0), slip, 0.0)
+  expect has_skirt_at(tab, 39, 31) and listed_faults(tab) == ["guavas"]
+
+  // The steps to undo are that drag, and then the last hint.
+  press_all(tab, "ctrl+z ctrl+z")
+  expect listed_faults(tab).has("The green kite needs a hinge across it.")
+}
+
+test "while the train runs, a press that slips changes nothing, and a drag calls it off" {
+  set_time_limit(120s)
+  (width, height) = each((390, 844), (667, 375))
+  pointer = each(Pointer.finger, Pointer.mouse)
+  tab = solved_first_train(width, height, pointer == :finger)
+  saved = tab.stored(:local, "awnings")
+  tab.press("t")
+  pointer.slip(tab, pixel_at(tab, 38.0, 35.0), 3.0, 0.0)
+  expect tab.stored(:local, "awnings") == saved and tab.is_visible("Skip ahead")
+  wait(10s)
+  expect verdict(tab) == [clear_through]
+
+  tab.press("t")
+  pointer.press(tab, pixel_at(tab, 38.0, 35.0))
+  pointer.move(tab, pixel_at(tab, 40.0, 35.0))
+  pointer.lift(tab)
+  expect has_skirt_at(tab, 40, 31) and listed_faults(tab) == ["guavas"]
+  expect tab.count(css(".train")) == 0 and verdict(tab) == []
 }

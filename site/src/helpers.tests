@@ -144,3 +144,18 @@ pub fn has_skirt_at(tab: BrowserTab, x: Int, y: Int) -> Bool {
   corners(tab, "#cloth-1 path")
     == ["{x - 7} {y - 9}", "{x - 7} {y + 9}", "{x + 7} {y - 5}", "{x + 7} {y + 5}"].sorted()
 }
+
+// Presses at a pixel, goes so many pixels from there, and lifts.
+pub fn Pointer.slip(self, tab: BrowserTab, from: Vector, x: F64, y: F64) {
+  self.press(tab, from)
+  self.move(tab, from.plus(Vector { x, y }))
+  self.lift(tab)
+}
+
+pub fn solved_first_train(width: Int, height: Int, has_touch: Bool) -> BrowserTab {
+  tab = tab_on("/", width, height, has_touch)
+  tab.set_frame_rate(10)
+  tab.click("Sound")
+  for _ in 0..4 { tab.click("Hint") }
+  tab
+}
