@@ -1,4 +1,6 @@
+import random
 import test_tabs { BrowserTab, css, open_tab, wait }
+import ./geometry/outline { Vector }
 import ./helpers {
   Pointer, clear_through, corners, drag, has_skirt_at, hold, listed_faults, pixel_at, press_all,
   solved_first_train, verdict,
@@ -201,4 +203,79 @@ test "while the train runs, a press that slips changes nothing, and a drag calls
   pointer.lift(tab)
   expect has_skirt_at(tab, 40, 31) and listed_faults(tab) == ["guavas"]
   expect tab.count(css(".train")) == 0 and verdict(tab) == []
+}
+
+// A whole pixel, from which a distance can be exact.
+fn rounded(pixel: Vector) -> Vector { Vector { x: pixel.x.round(), y: pixel.y.round() } }
+
+// The keys come before the press and in the middle of it, so a run may end with the pointer down.
+test "in a run or after a clear, no press that stays within 8 pixels changes the plan" {
+  set_time_limit(120s)
+  (before, during) = each(("t", "a"), ("t t", "a"), ("t", "t"))
+  (pointer, seed) = (each(Pointer.mouse, Pointer.finger), each(0..3))
+  (width, height) = [(390, 844), (667, 375), (1366, 768)][seed]
+  tab = solved_first_train(width, height, pointer == :finger)
+  saved = tab.stored(:local, "awnings")
+  var rng = random.new(seed)
+
+  // These are on each awning, on the kite's hidden slider and knob, and on bare ground.
+  for (x, y) in [
+    (13.0, 12.0), (38.0, 35.0), (59.0, 19.0), (66.0, 19.0), (60.0, 12.0), (30.0, 5.0),
+  ] {
+    press_all(tab, "{["a", "a", "h"][rng.below(3)]} {before}")
+    start = rounded(pixel_at(tab, x, y))
+    pointer.press(tab, start)
+    for _ in 0..2 {
+      way = outline.direction(rng.below(24))
+      pointer.move(tab, start.plus(way.times(15.8 * rng.float() - 7.9)))
+    }
+
+    if during == "t" { tab.press("t") }
+    (dx, dy) = [(8.0, 0.0), (-8.0, 0.0), (0.0, 8.0), (0.0, -8.0)][rng.below(4)]
+    pointer.move(tab, start.plus(Vector { x: dx, y: dy }))
+    pointer.lift(tab)
+    if tab.is_visible("Skip ahead") { tab.press("t") }
+    expect tab.stored(:local, "awnings") == saved and verdict(tab) == [clear_through]
+  }
+}
+
+test "a press that stays put is no drag, though the page is scrolled under it after a clear" {
+  tab = solved_first_train(390, 844, false)
+  press_all(tab, "t t")
+  start = pixel_at(tab, 38.0, 35.0)
+  Pointer.mouse.press(tab, start)
+  tab.press("pagedown")
+  wait(1s)
+  expect pixel_at(tab, 38.0, 35.0).y < start.y - 20.0
+  Pointer.mouse.move(tab, start.plus(Vector { x: 1.0, y: 0.0 }))
+  Pointer.mouse.lift(tab)
+  expect has_skirt_at(tab, 38, 31) and verdict(tab) == [clear_through]
+}
+
+// A step is 5.15 pixels. The red fan's nudge to the left puts a basket in the sun, and the green
+// kite's nudge down puts it in the train's way.
+test "a press is a drag from where it began, past 8 pixels on show and at once otherwise" {
+  set_time_limit(120s)
+  (keys, has_allowance) = each(
+    ("t", true),
+    ("t t", true),
+    ("a", false),
+    ("n left t t", false),
+    ("down t t", false),
+    ("t t left right", false),
+  )
+  pointer = each(Pointer.mouse, Pointer.finger)
+  tab = solved_first_train(390, 844, pointer == :finger)
+  press_all(tab, keys)
+  start = pixel_at(tab, 38.0, 35.0)
+  pointer.press(tab, start)
+
+  // Once it's a drag it stays one, even back near its start.
+  for (pixels, x) in [(3.0, if has_allowance { 38 } else { 39 }), (9.0, 40), (3.0, 39)] {
+    pointer.move(tab, start.plus(Vector { x: pixels, y: 0.0 }))
+    expect has_skirt_at(tab, x, 31)
+  }
+
+  pointer.lift(tab)
+  expect has_skirt_at(tab, 39, 31) and tab.count(css(".train, .notice")) == 0
 }
