@@ -16,15 +16,17 @@ import ./rules/rigging { market_height, market_width }
 // Only the pointer that began a drag can go on with it, so a second finger does nothing.
 var pointer_id = 0
 
-// A finger wobbles as it taps, and on a phone that's enough to move an awning and lose a clear. So
-// the touch that ends the show is no drag until it's this many pixels from where it began.
-const tap_wobble = 8.0
+// Any pointer wobbles as it taps, and that's enough to move an awning and lose a run or a clear. So
+// while the market is on show, a press is no drag until it's over 8 pixels from where it began. The
+// fraction is for the browser's rounding.
+const tap_wobble = 8.001
 var tap_start: Vector? = none
 
-fn pixel_of(event: PointerEvent) -> Vector { Vector { x: event.x, y: event.y } }
+// This is in the window, so a page that scrolls doesn't count as a pointer that moves.
+fn pixel_of(event: PointerEvent) -> Vector { Vector { x: event.client_x, y: event.client_y } }
 
 fn place_of(event: PointerEvent) -> Vector {
-  pixel_of(event).times(F64(market_width) / event.width)
+  Vector { x: event.x, y: event.y }.times(F64(market_width) / event.width)
 }
 
 // Both the drawing and the pointer go by this, so an awning is picked up where it's seen.
@@ -75,12 +77,7 @@ fn is_dragging(event: PointerEvent) -> Bool { game.drag is not none and event.id
 fn press(event: PointerEvent) {
   if event.button != 0 or (game.drag is not none and event.id != @pointer_id) { return }
   @pointer_id = event.id
-  @tap_start = if event.touch and @is_on_show and not ride.is_moving {
-    pixel_of(event)
-  } else {
-    none
-  }
-
+  @tap_start = if @is_on_show { pixel_of(event) } else { none }
   game.grab(place_of(event), handle_under(event), shapes_as_drawn())
   @is_back_at_work = true
 }

@@ -215,6 +215,9 @@ test "in a run or after a clear, no press that stays within 8 pixels changes the
   (pointer, seed) = (each(Pointer.mouse, Pointer.finger), each(0..3))
   (width, height) = [(390, 844), (667, 375), (1366, 768)][seed]
   tab = solved_first_train(width, height, pointer == :finger)
+
+  // The first clear is saved beside the plan.
+  press_all(tab, "t t")
   saved = tab.stored(:local, "awnings")
   var rng = random.new(seed)
 
