@@ -2,8 +2,8 @@ import random
 import test_tabs { BrowserTab, css, open_tab, wait }
 import ./geometry/grid { Point }
 import ./helpers {
-  awning_headings, corners, hold, listed_faults, press_all, silent_tab, solve_by_hints, tab_with,
-  verdict,
+  awning_headings, corners, hold, listed_faults, press_all, silent_tab, solve_by_hints, tab_on,
+  tab_with, verdict,
 }
 import ./rules/inspection { faults }
 import ./rules/market { Market }
@@ -381,4 +381,46 @@ test "a shared basket in the sun is listed once, and neither of its awnings is r
   expect lines_under(tab, "Green boot").has("mackerel")
   expect awning_headings(tab)[3] == "Orange fan 0"
   expect lines_under(tab, "Orange fan") == ["Shares 1 problem, listed under Green boot."]
+}
+
+// What each of so many presses of a key picks out.
+fn lit_by(tab: BrowserTab, key: Str, presses: Size) -> List<List<Text?>> {
+  List.filled_by(presses, _ => {
+    tab.press(key)
+    wait(200ms)
+    if tab.count(css(".lit")) == 0 { [] } else { lit_mark(tab) }
+  })
+}
+
+fn packed_tab(width: Int, height: Int, choice: Str) -> BrowserTab {
+  tab = tab_on("/?market=packed-9999", width, height, false)
+  tab.set_frame_rate(10)
+  tab.click(choice)
+  tab
+}
+
+fn mark_of(tab: BrowserTab, line: Str) -> List<Text?> {
+  tab.hover(css("li", text: line))
+  lit_mark(tab)
+}
+
+test "Tab picks out the same with the mouse resting on Packed 9999's list as with it off" {
+  set_time_limit(120s)
+  (choice, rest) = (each("By awning", "By problem"), each("lychees", "By awning"))
+  plain = packed_tab(1366, 768, choice)
+  plain.hover(css("h1"))
+
+  // From By problem, the first Tab reaches By awning, and then there are 28 lines.
+  expected = lit_by(plain, "tab", if choice == "By awning" { 34 } else { 29 })
+  if choice == "By awning" {
+    expect expected[16] == mark_of(plain, "The green skirt needs a hinge across it.")
+    expect expected[17] == []
+    expect expected[25]
+      == mark_of(plain, "The fixed part of the purple boot doesn't cover its post.")
+  }
+
+  tab = packed_tab(1366, 768, choice)
+  tab.hover(rest)
+  expect lit_by(tab, "tab", expected.size) == expected
+  expect mark_of(tab, "longans") == mark_of(plain, "longans")
 }
