@@ -1,9 +1,10 @@
 import random
 import test_tabs { BrowserTab, css, open_tab, wait }
 import ./geometry/grid { Point }
+import ./geometry/outline { Vector }
 import ./helpers {
-  awning_headings, corners, hold, listed_faults, press_all, silent_tab, solve_by_hints, tab_on,
-  tab_with, verdict,
+  Pointer, awning_headings, corners, hold, listed_faults, press_all, silent_tab, solve_by_hints,
+  tab_on, tab_with, verdict,
 }
 import ./rules/inspection { faults }
 import ./rules/market { Market }
@@ -423,4 +424,34 @@ test "Tab picks out the same with the mouse resting on Packed 9999's list as wit
   tab.hover(rest)
   expect lit_by(tab, "tab", expected.size) == expected
   expect mark_of(tab, "longans") == mark_of(plain, "longans")
+}
+
+// The list scrolls in its own box in two of these windows, and with the page in the third.
+test "wherever the mouse rests, the board picks out just the line that Tab has reached" {
+  set_time_limit(120s)
+  seed = each(0..6)
+  var rng = random.new(seed)
+  (width, height) = [(1366, 657), (667, 375), (600, 700)][seed % 3]
+  tab = packed_tab(width, height, if seed < 3 { "By awning" } else { "By problem" })
+  lines = listed_faults(tab)
+  marks = lines.map(line => mark_of(tab, line))
+
+  tab.focus("By awning")
+  pane = tab.bounding_box(css(".findings-pane"))
+  (top, bottom) = (max(pane.y, 0.0), min(pane.y + pane.height, F64(height)))
+  rest = Vector {
+    x: pane.x + 40.0 + 100.0 * rng.float(),
+    y: top + (bottom - top) * (0.2 + 0.6 * rng.float()),
+  }
+
+  Pointer.mouse.move(tab, rest)
+
+  // N selects an awning, which may scroll the list too.
+  for key in List.filled(26, "tab") + ["n", "n", "n"] + List.filled(22, "shift+tab") {
+    lit = lit_by(tab, key, 1)[0]
+    expect lit == match tab.texts(css("li button:focus")).first() {
+      some(line) => marks[lines.find(line) else panic("that line wasn't listed")]
+      none => []
+    }
+  }
 }
