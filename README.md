@@ -19,6 +19,7 @@ It's a web page of HTML and SVG, written in Stet. Stet's pages are experimental,
 - While any of the board is in sight, no change to the plan moves it in the window. If the list gets shorter, the page keeps blank room at its foot, which goes as you scroll back up.
 - No handle hides a post. A knob or a slider that's at one grows, and shows round it.
 - The list beside the board says what's still wrong. Point at a line, or reach it with Tab, to find it on the board. A collision is marked in black and yellow checks.
+- The line that Tab reaches stays picked out until the focus leaves it, or the mouse is moved, pressed or has its wheel turned, or a line is tapped. Where the mouse rests makes no difference, so a Tab that reaches anything else picks out nothing.
 - A market is cleared when the train gets through with nothing on the list. It stays cleared, whatever then becomes of its plan.
 
 On a phone held sideways, which is any window up to 1000 by 480 that's wider than it's high, the controls stand beside the board. Only the list and the tip scroll there, and the verdict takes the tip's place. It does that on an upright phone too, which is any window up to 896 wide that's at least as high as it's wide.
@@ -101,6 +102,7 @@ The proofs stop at plain values, so these are left to tests.
 
 - That the page gives the proved functions the plan that's on the board, draws a row and a mark for each fault that they return, words it rightly, and shows the verdict that they reach. The rows and the number of marks are compared with the inspection on 26 plans, two of them with over thirty faults. On the same plans, the list by awning is compared with the list by problem and the rims that are drawn.
 - That the choice of list is remembered and changes nothing else, and that a selected awning's heading comes into view while the page stays still.
+- That the board picks out the line that's pointed at, tapped or reached by Tab, wherever the mouse rests.
 - That the board stays still while the plan changes, in seven windows and with both lists. Page tests have no scroll bars, so it was checked by hand that none comes or goes and resizes the board.
 - That plans, hints, clears and the last market are saved rightly, and that changing the plan, even in another tab, calls the train off.
 - Where the train stops, for which awning, and that it stops just when one is in its way. That uses floats, as does all the drawing.
@@ -135,7 +137,7 @@ It's all in site/src.
 | rules/ | Cloths, hinges, folding, the inspection and the eight markets |
 | branch/ | Numbered markets: their names, how they're laid out, and the ledger of hints and clears |
 | gesture, hints, timetable, outcome, topics, checklist, crowd, stalls, names, stop | Plain functions that the page is built on |
-| game, ride, progress, link | The state: the plan, the train's run, what's saved and the address |
+| game, ride, spotlight, progress, link | The state: the plan, the train's run, the fault that's picked out, what's saved and the address |
 | picture/ | The SVG |
 | app, board, toolbar, report, foot, dispatch, branch_line, help, keys, sound | The page and its controls |
 

@@ -12,6 +12,7 @@ import ./picture/shoppers { Shoppers }
 import ./picture/train { Train }
 import ./ride
 import ./rules/rigging { market_height, market_width }
+import ./spotlight
 
 // Only the pointer that began a drag can go on with it, so a second finger does nothing.
 var pointer_id = 0
@@ -80,6 +81,9 @@ fn press(event: PointerEvent) {
   @tap_start = if @is_on_show { pixel_of(event) } else { none }
   game.grab(place_of(event), handle_under(event), shapes_as_drawn())
   @is_back_at_work = true
+
+  // A finger on the board doesn't take the focus from a line that was tapped.
+  spotlight.point_at(none)
 }
 
 fn follow(event: PointerEvent) {
@@ -114,7 +118,7 @@ pub view Board() {
         is_outlined={not game.shows_folded}
       />
     }
-    <Marks market={game.market} scene={game.scene} faults={game.faults} spotlight={game.spotlight}/>
+    <Marks market={game.market} scene={game.scene} faults={game.faults} spotlight={spotlight.lit}/>
     <Lampposts market={game.market} scene={game.scene}/>
     if not @is_on_show {
       <Handles market={game.market} awning={game.selected} rigging={game.plan[game.selected]}/>

@@ -7,7 +7,7 @@ import ./gesture { Change, Drag, Grip }
 import ./hints
 import ./link
 import ./progress
-import ./rules/inspection { Fault }
+import ./rules/inspection
 import ./rules/rigging { Hinge, Rigging }
 import ./rules/scene { Scene }
 import ./stop { Stop }
@@ -47,9 +47,6 @@ pub var selections = 0
 pub var tool = Tool.move
 pub var shows_folded = false
 
-// The fault whose row in the list is being pointed at, or has the focus.
-pub var spotlight: Fault? = none
-
 // The plan as this tab last saved it, which is what the history leads back from.
 var own_plan = List<Rigging>()
 
@@ -70,8 +67,6 @@ pub fn open_market(chosen: Stop) {
   progress.note_playing(@market)
   link.point_to(chosen)
 }
-
-pub fn shine_on(fault: Fault?) { @spotlight = fault }
 
 pub fn select(awning: Size) { (@selected, @selections) = (awning, @selections + 1) }
 
@@ -153,9 +148,6 @@ fn with_change(take riggings: List<Rigging>, change: Change?) -> List<Rigging> {
 pub fn grab(place: Vector, handle: Grip?, shapes: [Shape]) {
   grip = handle else grip_on_cloth(place, shapes)
   @drag = Drag { grip, from: place, to: place }
-
-  // A finger on the board doesn't take the focus from a row that was tapped.
-  @spotlight = none
 }
 
 // Selects the awning at a place, if there is one. A drag from bare ground draws, with either tool.

@@ -7,6 +7,7 @@ import ./checklist
 import ./game
 import ./names
 import ./rules/inspection { Fault }
+import ./spotlight
 import ./stalls
 import ./topics { Topic, faults_about }
 
@@ -145,18 +146,17 @@ view Lines(topic: Topic, faults: [Fault]) {
 }
 
 view Line(fault: Fault) {
-  // A line that goes is never told that it's been left.
   task forget_spotlight {
-    on_exit(() => if game.spotlight == fault { game.shine_on(none) })
+    on_exit(() => spotlight.forget(fault))
     await until false
   }
 
-  <li on.pointerenter={game.shine_on(fault)} on.pointerleave={game.shine_on(none)}>
+  <li on.pointerenter={spotlight.enter(fault, event)} on.pointerleave={spotlight.point_at(none)}>
     <button
       class="plain"
-      on.click={game.shine_on(fault)}
-      on.focus={game.shine_on(fault)}
-      on.blur={game.shine_on(none)}
+      on.click={spotlight.shine_on(fault)}
+      on.focus={spotlight.focus_on(fault)}
+      on.blur={spotlight.shine_on(none)}
     >
       {names.describe(game.market, fault)}
     </button>

@@ -455,3 +455,35 @@ test "wherever the mouse rests, the board picks out just the line that Tab has r
     }
   }
 }
+
+test "after Tab, the least use of the mouse or a tap picks out the line that it's on" {
+  set_time_limit(120s)
+  tab = packed_tab(1366, 768, "By awning")
+  lychees = mark_of(tab, "lychees")
+  box = tab.bounding_box("lychees")
+  rest = Vector { x: box.x + 10.0, y: box.y + 5.0 }
+  Pointer.mouse.move(tab, rest)
+  reached = lit_by(tab, "tab", 2)[1]
+  expect reached != [] and reached != lychees
+  match each("move", "wheel", "click", "tap") {
+    "move" => Pointer.mouse.move(tab, Vector { ..rest, x: rest.x + 1.0 })
+    "wheel" => tab.scroll_by("lychees", 0.0, 2.0)
+    "click" => {
+      tab.pointer_down()
+      tab.pointer_up()
+    }
+    else => tab.tap("lychees")
+  }
+
+  expect lit_mark(tab) == lychees
+  hold(tab, (1.0, 1.0), (1.0, 1.0))
+  expect tab.count(css(".lit")) == 0
+}
+
+test "a line that Tab has reached stays picked out while the mouse keeps off the list" {
+  tab = open_tab("/")
+  tab.focus("By awning")
+  reached = lit_by(tab, "tab", 1)[0]
+  tab.hover(css("h1"))
+  expect lit_mark(tab) == reached
+}
