@@ -1,3 +1,4 @@
+import random
 import test_tabs { BoundingBox, BrowserTab, css, wait }
 import ./geometry/outline { Vector }
 import ./helpers {
@@ -78,4 +79,93 @@ test "where the page doesn't scroll, a second click on the same place skips ahea
   wait(700ms)
   tap_at(tab, :mouse, place)
   expect verdict(tab) == [clear_through]
+}
+
+fn scrolled_tab(width: Int, height: Int, scroll: F64, pointer: Pointer) -> BrowserTab {
+  tab = solved_first_train(width, height, pointer == :finger)
+  tab.scroll_by(css("html"), 0.0, -5000.0)
+  tab.scroll_by(css("html"), 0.0, scroll)
+  tab
+}
+
+fn has_pixel(box: BoundingBox, pixel: Vector) -> Bool {
+  box.overlaps(BoundingBox { x: pixel.x - 0.5, y: pixel.y - 0.5, width: 1.0, height: 1.0 })
+}
+
+// These bring under the button's place some of Skip ahead, each row of the toolbar, the board's
+// awnings, Start over and the choice of list.
+test "whatever the page scrolls to where Send the train was, no click or tap there reaches it" {
+  set_time_limit(120s)
+  (width, height, scroll) = each(
+    (390, 600, 170.0),
+    (390, 600, 240.0),
+    (390, 600, 290.0),
+    (390, 600, 450.0),
+    (390, 500, 560.0),
+    (1280, 430, 0.0),
+    (1280, 380, 0.0),
+  )
+  pointer = each(Pointer.finger, Pointer.mouse)
+  tab = scrolled_tab(width, height, scroll, pointer)
+  before = settings(tab)
+  place = send_and_scroll(tab, pointer)
+  skip = tab.bounding_box(css(".send"))
+  var rng = random.new(height + scroll.to_int_clamped(0, 999))
+  wait(800ms)
+  for across in 0..12 {
+    pixel = spot_in(place, (F64(across) + rng.float()) / 12.0, rng.float())
+    if has_pixel(skip, pixel) { continue }
+    pointer.slip(tab, pixel, 2.0, 0.0)
+    expect settings(tab) == before and tab.is_visible("Skip ahead")
+    expect tab.is_focused("Skip ahead")
+  }
+}
+
+test "in that second, all else works: Skip ahead in the old place, other places, keys and drags" {
+  set_time_limit(120s)
+  pointer = each(Pointer.finger, Pointer.mouse)
+  (deed, scroll) = each(("skip", 170.0), ("elsewhere", 290.0), ("key", 290.0), ("drag", 440.0))
+  tab = scrolled_tab(390, 600, scroll, pointer)
+  place = send_and_scroll(tab, pointer)
+  wait(600ms)
+  match deed {
+    "skip" => {
+      expect has_pixel(tab.bounding_box(css(".send")), spot_in(place, 0.2, 0.9))
+      tap_at(tab, pointer, spot_in(place, 0.2, 0.9))
+      expect verdict(tab) == [clear_through]
+    }
+    "elsewhere" => {
+      tap_at(tab, pointer, spot_in(place, 0.5, 0.5))
+      tap_at(tab, pointer, helpers.pixel_at(tab, 13.0, 12.0))
+      expect settings(tab).2 == "Select the red fan"
+    }
+    "key" => {
+      tap_at(tab, pointer, spot_in(place, 0.5, 0.5))
+      tab.press_in("Nudge down", "enter")
+      expect listed_faults(tab) == ["The green kite is in the train's way."]
+    }
+    else => {
+      skirt = Vector { ..spot_in(place, 0.5, 0.5), x: helpers.pixel_at(tab, 32.0, 0.0).x }
+      pointer.slip(tab, skirt, 10.0, 0.0)
+      expect helpers.has_skirt_at(tab, 40, 31) and tab.count(css(".train")) == 0
+    }
+  }
+}
+
+test "the place works again after a second, and at once if a key sent the train" {
+  set_time_limit(120s)
+  tab = phone_at_foot()
+  place = tab.bounding_box(css(".send"))
+  match each("tap", "enter", "t") {
+    "tap" => {
+      _ = send_and_scroll(tab, :finger)
+      wait(1050ms)
+    }
+    key => tab.press_in("Send the train", key)
+  }
+
+  nudge = spot_in(tab.bounding_box("Nudge down"), 0.5, 0.5)
+  expect has_pixel(place, nudge)
+  tap_at(tab, :finger, nudge)
+  expect listed_faults(tab) == ["The green kite is in the train's way."]
 }
