@@ -16,10 +16,11 @@ It's a web page of HTML and SVG, written in Stet. Stet's pages are experimental,
 - Draw a hinge by dragging across an awning, starting on the ground, or starting anywhere with the Hinge tool. Slide it by its middle, and tilt it by a knob. A dashed outline shows where the flap will land, and stays while a stopped train keeps the flap folded. A stroke goes to the awning that it crosses most, and in a tie to the selected one. A hinge is always drawn on the open cloth, even where the flap is folded away.
 - A handle works just when you can see it, so not while it's off the board or behind the verdict. The knobs, the slider and the bar go while the train runs and once it has cleared the market, and a press then acts as if they weren't there. After a clear, a click or a tap on the board brings them back, and leaves the plan and the verdict as they were. Until then, the line under the toolbar says to click or tap.
 - While the train runs, and after a clear until the handles are back, a press that stays within 8 pixels of where it began never changes the plan, whether it's a finger's, a stylus's or a mouse's. One that goes further is a drag, measured from where it began. At all other times, a drag of one step moves an awning.
-- While any of the board is in sight, no change to the plan moves it in the window. If the list gets shorter, the page keeps blank room at its foot, which goes as you scroll back up.
+- While any of the board is in sight, no change to the plan moves it in the window. If the list gets shorter, the page keeps blank room at its foot, which goes as you scroll back up. A desktop's scroll bar always shows, so that it can't resize the board by coming and going.
 - No handle hides a post. A knob or a slider that's at one grows, and shows round it.
 - The list beside the board says what's still wrong. Point at a line, or reach it with Tab, to find it on the board. A collision is marked in black and yellow checks.
 - The line that Tab reaches stays picked out until the focus leaves it, or the mouse is moved, pressed or has its wheel turned, or a line is tapped. Where the mouse rests makes no difference, so a Tab that reaches anything else picks out nothing.
+- Sending the train may scroll the page to show the board. If a click or a tap on Send the train does that, then for one second a click or a tap where the button was does nothing, unless Skip ahead is there. Everything else works at once, including the keys, and a drag of over 8 pixels from that place.
 - A market is cleared when the train gets through with nothing on the list. It stays cleared, whatever then becomes of its plan.
 
 On a phone held sideways, which is any window up to 1000 by 480 that's wider than it's high, the controls stand beside the board. Only the list and the tip scroll there, and the verdict takes the tip's place. It does that on an upright phone too, which is any window up to 896 wide that's at least as high as it's wide.
@@ -109,6 +110,7 @@ The proofs stop at plain values, so these are left to tests.
 - The tables that the claims take as given: that each cloth's panels are convex, and that the 24 directions are evenly spaced.
 - That a drag or a key makes the plan that the player meant, and that a press picks up an awning where it's drawn.
 - That a press may wobble by 8 pixels in a run and after a clear, and at no other time. Page tests have a mouse and a finger. A stylus was tried by hand, and only emulated.
+- That a stray click or tap does nothing for that second, whatever has scrolled to the button's place, and that nothing else is held up.
 - That a handle works just when it's in sight, that none hides a post, and when the dashed outline shows. No test reads the screen's pixels. They go by what's on top at a point, by classes and by the style sheets' colors, as does the test that a collision is unlike any stripes.
 - That the board, the toolbar and Send the train fit a sideways phone, at 18 sizes from 667 by 375 to 932 by 430. On an upright one, that the nine stops fit and the verdict is clear of the board.
 - That Undo and Redo are kept until another tab changes the plan that's on the board.
@@ -139,7 +141,7 @@ It's all in site/src.
 | gesture, hints, timetable, outcome, topics, checklist, crowd, stalls, names, stop | Plain functions that the page is built on |
 | game, ride, spotlight, progress, link | The state: the plan, the train's run, the fault that's picked out, what's saved and the address |
 | picture/ | The SVG |
-| app, board, toolbar, report, foot, dispatch, branch_line, help, keys, sound | The page and its controls |
+| app, board, toolbar, report, foot, dispatch, stray, branch_line, help, keys, sound | The page and its controls |
 
 A numbered market is laid out afresh whenever it's opened. So a change to branch/builder, draft or sites, to the list of cloths, or to the rules can change markets that people have shared. The fingerprints are there to catch that, and mustn't be rewritten.
 

@@ -13,6 +13,7 @@ import ./picture/train { Train }
 import ./ride
 import ./rules/rigging { market_height, market_width }
 import ./spotlight
+import ./stray { covers }
 
 // Only the pointer that began a drag can go on with it, so a second finger does nothing.
 var pointer_id = 0
@@ -69,16 +70,21 @@ fn is_in_sight(place: Vector) -> Bool {
   covers(board, pixel) and not (page.rect("#notice") is some(notice) and covers(notice, pixel))
 }
 
-fn covers(box: page.Rect, pixel: Vector) -> Bool {
-  box.x <= pixel.x <= box.x + box.width and box.y <= pixel.y <= box.y + box.height
-}
+// A stray tap mustn't even select an awning, so its press takes hold only if it becomes a drag.
+var stray_press: PointerEvent? = none
 
-fn is_dragging(event: PointerEvent) -> Bool { game.drag is not none and event.id == @pointer_id }
+live is_pressed = game.drag is not none or @stray_press is not none
+
+fn is_dragging(event: PointerEvent) -> Bool { @is_pressed and event.id == @pointer_id }
 
 fn press(event: PointerEvent) {
-  if event.button != 0 or (game.drag is not none and event.id != @pointer_id) { return }
+  if event.button != 0 or (@is_pressed and event.id != @pointer_id) { return }
   @pointer_id = event.id
-  @tap_start = if @is_on_show { pixel_of(event) } else { none }
+  @tap_start = if @is_on_show or stray.is_pressed { pixel_of(event) } else { none }
+  if stray.is_pressed { @stray_press = event } else { take_hold(event) }
+}
+
+fn take_hold(event: PointerEvent) {
   game.grab(place_of(event), handle_under(event), shapes_as_drawn())
   @is_back_at_work = true
 
@@ -89,7 +95,13 @@ fn press(event: PointerEvent) {
 fn follow(event: PointerEvent) {
   if @tap_start is some(start) and pixel_of(event).minus(start).length() < tap_wobble { return }
   @tap_start = none
+  if @stray_press.take() is some(first) { take_hold(first) }
   game.drag_to(place_of(event))
+}
+
+fn release(is_canceled: Bool) {
+  @stray_press = none
+  if is_canceled { game.cancel_drag() } else { game.let_go() }
 }
 
 pub view Board() {
@@ -102,8 +114,8 @@ pub view Board() {
     class.on-show={@is_on_show}
     on.pointerdown={press(event)}
     on.pointermove={if is_dragging(event) { follow(event) }}
-    on.pointerup={if is_dragging(event) { game.let_go() }}
-    on.pointercancel={if is_dragging(event) { game.cancel_drag() }}
+    on.pointerup={if is_dragging(event) { release(is_canceled: false) }}
+    on.pointercancel={if is_dragging(event) { release(is_canceled: true) }}
   >
     <Ground market={game.market} scene={game.scene}/>
     <Shoppers key={game.stop} market={game.market} nose={ride.nose}/>

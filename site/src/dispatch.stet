@@ -1,4 +1,5 @@
 // The button that sends the train, and what came of it.
+import browser
 import icons { Icon }
 import ./branch_line
 import ./game
@@ -9,14 +10,27 @@ import ./progress
 import ./ride
 import ./rules/markets { markets }
 import ./stop { Stop }
+import ./stray
+
+fn press_send(click: PointerEvent) {
+  // The second half of a double click would skip the run that the first began.
+  if click.click_count >= 2 { return }
+  scrolled = window.scroll_y
+  ride.send_or_finish()
+
+  // The page is scrolled as it's drawn.
+  await next_draw()
+
+  // A key's click has no count.
+  if click.click_count == 1 and window.scroll_y != scrolled { stray.guard_place_of(click) }
+}
 
 pub view Dispatch() {
   <div class="dispatch">
-    // The second half of a double click would skip the run that the first began.
     <button
       class="primary send"
       class.ready={game.faults.is_empty()}
-      on.click={if event.click_count < 2 { ride.send_or_finish() }}
+      on.click={await press_send(event)}
     >
       if ride.is_moving {
         <Icon name={icons.fast_forward}/>"Skip ahead"

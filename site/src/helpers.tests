@@ -111,7 +111,7 @@ pub fn Pointer.press(self, tab: BrowserTab, pixel: Vector) {
   page = tab.bounding_box(css("html"))
   match self {
     :mouse => {
-      self.move(tab, pixel)
+      @move(tab, pixel)
       tab.pointer_down()
     }
     :finger => tab.finger_down(css("html"), pixel.x - page.x, pixel.y - page.y)
@@ -147,9 +147,9 @@ pub fn has_skirt_at(tab: BrowserTab, x: Int, y: Int) -> Bool {
 
 // Presses at a pixel, goes so many pixels from there, and lifts.
 pub fn Pointer.slip(self, tab: BrowserTab, from: Vector, x: F64, y: F64) {
-  self.press(tab, from)
-  self.move(tab, from.plus(Vector { x, y }))
-  self.lift(tab)
+  @press(tab, from)
+  @move(tab, from.plus(Vector { x, y }))
+  @lift(tab)
 }
 
 pub fn solved_first_train(width: Int, height: Int, has_touch: Bool) -> BrowserTab {

@@ -12,7 +12,10 @@ var under_pointer: Fault? = none
 
 task watch_mouse_and_tab {
   window.on_keydown(event => if event.key == "Tab" { (@lit, @is_tabbing) = (none, true) })
-  window.on_pointermove(event => if event.pointer_type != "touch" { note_move(event.client_x, event.client_y) })
+  window.on_pointermove(event => if event.pointer_type != "touch" {
+    note_move(event.client_x, event.client_y)
+  })
+
   window.on_pointerdown(event => if event.pointer_type != "touch" { wake_mouse() })
   window.on_wheel(_ => wake_mouse())
   await until false
