@@ -16,7 +16,7 @@ It's a web page of HTML and SVG, written in Stet. Stet's pages are experimental,
 - Draw a hinge by dragging across an awning, starting on the ground, or starting anywhere with the Hinge tool. Slide it by its middle, and tilt it by a knob. A dashed outline shows where the flap will land, and stays while a stopped train keeps the flap folded. A stroke goes to the awning that it crosses most, and in a tie to the selected one. A hinge is always drawn on the open cloth, even where the flap is folded away.
 - A handle works just when you can see it, so not while it's off the board or behind the verdict. The knobs, the slider and the bar go while the train runs and once it has cleared the market, and a press then acts as if they weren't there. After a clear, a click or a tap on the board brings them back, and leaves the plan and the verdict as they were. Until then, the line under the toolbar says to click or tap.
 - While the train runs, and after a clear until the handles are back, a press that stays within 8 pixels of where it began never changes the plan, whether it's a finger's, a stylus's or a mouse's. One that goes further is a drag, measured from where it began. At all other times, a drag of one step moves an awning.
-- While any of the board is in sight, no change to the plan moves it in the window. If the list gets shorter, the page keeps blank room at its foot, which goes as you scroll back up. A desktop's scroll bar always shows, so that it can't resize the board by coming and going.
+- While any of the board is in sight, no change to the plan moves it in the window. If the list gets shorter, the page keeps blank room at its foot, which goes as you scroll back up. Except in a sideways phone's layout, a desktop's scroll bar always shows, so that it can't resize the board by coming and going.
 - No handle hides a post. A knob or a slider that's at one grows, and shows round it.
 - The list beside the board says what's still wrong. Point at a line, or reach it with Tab, to find it on the board. A collision is marked in black and yellow checks.
 - The line that Tab reaches stays picked out until the focus leaves it, or the mouse is moved, pressed or has its wheel turned, or a line is tapped. Where the mouse rests makes no difference, so a Tab that reaches anything else picks out nothing.
@@ -109,7 +109,7 @@ The proofs stop at plain values, so these are left to tests.
 - Where the train stops, for which awning, and that it stops just when one is in its way. That uses floats, as does all the drawing.
 - The tables that the claims take as given: that each cloth's panels are convex, and that the 24 directions are evenly spaced.
 - That a drag or a key makes the plan that the player meant, and that a press picks up an awning where it's drawn.
-- That a press may wobble by 8 pixels in a run and after a clear, and at no other time. Page tests have a mouse and a finger. A stylus was tried by hand, and only emulated.
+- That a press may wobble by 8 pixels in a run and after a clear, and that a drag of one step works otherwise. Page tests have a mouse and a finger. A stylus was tried by hand, and only emulated.
 - That a stray click or tap does nothing for that second, whatever has scrolled to the button's place, and that nothing else is held up.
 - That a handle works just when it's in sight, that none hides a post, and when the dashed outline shows. No test reads the screen's pixels. They go by what's on top at a point, by classes and by the style sheets' colors, as does the test that a collision is unlike any stripes.
 - That the board, the toolbar and Send the train fit a sideways phone, at 18 sizes from 667 by 375 to 932 by 430. On an upright one, that the nine stops fit and the verdict is clear of the board.
