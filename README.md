@@ -18,7 +18,7 @@ It's a web page of HTML and SVG, written in Stet. Stet's pages are experimental,
 - While the train runs, and after a clear until the handles are back, a press that stays within 8 pixels of where it began never changes the plan, whether it's a finger's, a stylus's or a mouse's. One that goes further is a drag, measured from where it began. At all other times, a drag of one step moves an awning.
 - While any of the board is in sight, no change to the plan moves it in the window. If the list gets shorter, the page keeps blank room at its foot, which goes as you scroll back up. Except in a sideways phone's layout, a desktop's scroll bar always shows, so that it can't resize the board by coming and going.
 - No handle hides a post. A knob or a slider that's at one grows, and shows round it.
-- The list beside the board says what's still wrong. Point at a line, or reach it with Tab, to find it on the board. A collision is marked in black and yellow checks.
+- The list beside the board says what's still wrong. Point at a line, or reach it with Tab, to find it on the board. A collision is marked in black and yellow checks, except that one with a lamppost shows as a red ring.
 - The line that Tab reaches stays picked out until the focus leaves it, or the mouse is moved, pressed or has its wheel turned, or a line is tapped. Where the mouse rests makes no difference, so a Tab that reaches anything else picks out nothing.
 - Sending the train may scroll the page to show the board. If a click or a tap on Send the train does that, then for one second a click or a tap where the button was does nothing, unless Skip ahead is there. Everything else works at once, including the keys, and a drag of over 8 pixels from that place.
 - A market is cleared when the train gets through with nothing on the list. It stays cleared, whatever then becomes of its plan.
@@ -74,6 +74,16 @@ Where the brief was silent, the page decides as follows.
 - Touching isn't colliding, and two awnings can share the shading of one basket.
 - Baskets, posts and lampposts are the octagons that you see. The track is the whole gravel bed. Shoppers are only scenery.
 - Awnings snap to a grid and turn by quarters. A hinge goes through a point of the grid, in one of 24 directions, so the rules are judged in whole numbers with no tolerance.
+
+## Known limits
+
+- Undo keeps the last 1,000 steps.
+- A collision beyond the board's edge may be out of sight, though it's still listed.
+- The market that reopens is the last one opened in any tab.
+- The letter keys need a Latin layout.
+- In a window such as 880 by 490, T leaves the verdict out of sight. At 568 by 320, little of the list shows.
+- A save that's been cut short loses the plans and the eight's cleared marks, with no message.
+- High contrast hides which stops are cleared, large text doesn't fit a sideways phone, and a slow phone may take over a second to open a market. Those three were only emulated.
 
 ## What's proved
 
