@@ -282,3 +282,14 @@ test "a press is a drag from where it began, past 8 pixels on show and at once o
   pointer.lift(tab)
   expect has_skirt_at(tab, 39, 31) and tab.count(css(".train, .notice")) == 0
 }
+
+test "a stroke that crosses two awnings equally goes to the one on top, if neither is selected" {
+  tab = open_tab("/")
+
+  // That puts the red fan under the blue skirt, with their right edges together.
+  drag(tab, (13.0, 12.0), (34.0, 34.0))
+  tab.click("Select the green kite")
+  drag(tab, (48.0, 38.0), (36.0, 38.0))
+  expect tab.count(css(`.tint-blue.selected .hinge[transform="translate(34 38) rotate(0)"]`)) == 1
+  expect tab.count(css(`.tint-red .hinge[transform="translate(33 40) rotate(0)"]`)) == 1
+}

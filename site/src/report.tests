@@ -487,3 +487,21 @@ test "a line that Tab has reached stays picked out while the mouse keeps off the
   tab.hover(css("h1"))
   expect lit_mark(tab) == reached
 }
+
+test "an awning's own problems come before the line about those that it shares" {
+  tab = open_tab("/")
+  tab.click("Good Neighbors")
+  solve_by_hints(tab)
+  tab.click("By awning")
+  tab.click("Select the orange fan")
+  press_all(tab, "right right right")
+  expect awning_headings(tab) == ["Red hammer ✓", "Blue sail ✓", "Green boot 1", "Orange fan 3"]
+  expect lines_under(tab, "Green boot") == ["These are in the sun:", "mackerel"]
+  expect lines_under(tab, "Orange fan") == [
+    "These are in the sun:",
+    "onions",
+    "The orange fan hits lamppost B.",
+    "The fixed part of the orange fan doesn't cover its post.",
+    "Shares 1 problem, listed under Green boot.",
+  ]
+}

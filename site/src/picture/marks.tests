@@ -1,4 +1,5 @@
 import test_tabs { css, open_tab }
+import ../helpers { listed_faults, solve_by_hints }
 import ../names { Color }
 
 // A test can't read the screen's pixels, so the colors come from the style sheets.
@@ -39,4 +40,15 @@ test "a collision is drawn in checks, and in no color of any awning's stripes" w
       expect (tab.attribute(part, side) == tab.attribute(css("#hazard"), side)) == (number == 1)
     }
   }
+}
+
+test "a collision with a lamppost has one red ring round it" with test_tabs {
+  tab = open_tab("/")
+  tab.click("Turn About")
+  solve_by_hints(tab)
+  tab.click("Select the blue sail")
+  tab.press("left")
+  expect listed_faults(tab) == ["The blue sail hits lamppost A."] and tab.count(css(".stray")) == 1
+  ring = ["cx", "cy", "r"].filter_map(name => tab.attribute(css(".stray"), name)?.to_float())
+  expect (ring[0] - 30.2).hypot(ring[1] - 10.4) <= 0.1 and 2.4 <= ring[2] <= 2.5
 }
