@@ -72,6 +72,18 @@ test "a second finger doesn't take over a drag" {
   expect corners(tab, ".tint-blue .fixed .cloth") == ["27 29", "27 47", "41 33", "41 43"]
 }
 
+test "once a key has called a drag off, a second finger can begin its own" {
+  tab = open_tab("/")
+  tab.finger_down(css("#board"), 30.0, 40.0)
+  tab.press(each("escape", "ctrl+z"))
+  tab.finger_down(css("#board"), 60.0, 6.0, finger: 2)
+  tab.finger_move(css("#board"), 10.0, 40.0)
+  tab.finger_up()
+  tab.finger_move(css("#board"), 59.0, 12.0, finger: 2)
+  tab.finger_up(finger: 2)
+  expect corners(tab, kite) == ["51 12", "59 26", "59 6", "67 12"] and has_skirt_at(tab, 34, 38)
+}
+
 test "a drag that's interrupted puts the awning back" {
   tab = open_tab("/")
   tab.finger_down(css("#board"), 60.0, 6.0)

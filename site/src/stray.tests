@@ -152,6 +152,22 @@ test "in that second, all else works: Skip ahead in the old place, other places,
   }
 }
 
+test "a stray press that's held takes hold of nothing until it's a drag, even past an Escape" {
+  set_time_limit(120s)
+  tab = scrolled_tab(390, 600, 440.0, :mouse)
+  before = settings(tab)
+  place = send_and_scroll(tab, :mouse)
+  skirt = Vector { ..spot_in(place, 0.5, 0.5), x: helpers.pixel_at(tab, 32.0, 0.0).x }
+  wait(600ms)
+  Pointer.mouse.press(tab, skirt)
+  tab.press("escape")
+  Pointer.mouse.move(tab, Vector { ..skirt, x: skirt.x + 7.0 })
+  expect settings(tab) == before
+  Pointer.mouse.move(tab, Vector { ..skirt, x: skirt.x + 10.0 })
+  Pointer.mouse.lift(tab)
+  expect helpers.has_skirt_at(tab, 40, 31) and settings(tab).2 == "Select the blue skirt"
+}
+
 test "the place works again after a second, and at once if a key sent the train" {
   set_time_limit(120s)
   tab = phone_at_foot()
