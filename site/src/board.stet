@@ -12,6 +12,7 @@ import ./picture/shoppers { Shoppers }
 import ./picture/train { Train }
 import ./ride
 import ./rules/rigging { market_height, market_width }
+import ./show
 import ./spotlight
 import ./stray { covers }
 
@@ -31,33 +32,17 @@ fn place_of(event: PointerEvent) -> Vector {
   Vector { x: event.x, y: event.y }.times(F64(market_width) / event.width)
 }
 
-// Both the drawing and the pointer go by this, so an awning is picked up where it's seen.
-fn is_folded(awning: Size) -> Bool { game.shows_folded or ride.must_fold(awning) }
-
 fn shapes_as_drawn() -> List<Shape> {
   canopies = game.scene.canopies
-  List.filled_by(canopies.size, i => if is_folded(i) {
+  List.filled_by(canopies.size, i => if show.is_folded(i) {
     canopies[i].folded()
   } else {
     canopies[i].open
   })
 }
 
-// While the market is on show, the handles are neither drawn nor taken hold of.
-live is_on_show = ride.is_moving or @awaits_press
-pub live awaits_press = ride.outcome == :cleared and not @is_back_at_work
-
-// A press after a clear ends the show, so that a winning hinge can still be adjusted.
-var is_back_at_work = false
-
-task renew_show {
-  restart on ride.outcome
-
-  @is_back_at_work = false
-}
-
 fn handle_under(event: PointerEvent) -> Grip? {
-  if @is_on_show { return none }
+  if show.is_on { return none }
   slack = if event.touch { 1.8 } else { 0.9 }
   rigging = game.plan[game.selected]
   gesture.handle_at(game.market, game.selected, rigging, place_of(event), slack, is_in_sight)
@@ -80,13 +65,13 @@ fn is_dragging(event: PointerEvent) -> Bool { @is_pressed and event.id == @point
 fn press(event: PointerEvent) {
   if event.button != 0 or (@is_pressed and event.id != @pointer_id) { return }
   @pointer_id = event.id
-  @tap_start = if @is_on_show or stray.is_pressed { pixel_of(event) } else { none }
+  @tap_start = if show.is_on or stray.is_pressed { pixel_of(event) } else { none }
   if stray.is_pressed { @stray_press = event } else { take_hold(event) }
 }
 
 fn take_hold(event: PointerEvent) {
   game.grab(place_of(event), handle_under(event), shapes_as_drawn())
-  @is_back_at_work = true
+  show.note_press()
 
   // A finger on the board doesn't take the focus from a line that was tapped.
   spotlight.point_at(none)
@@ -111,7 +96,7 @@ pub view Board() {
     role="img"
     aria-label="The market from above"
     class.drawing={game.tool == :hinge}
-    class.on-show={@is_on_show}
+    class.on-show={show.is_on}
     on.pointerdown={press(event)}
     on.pointermove={if is_dragging(event) { follow(event) }}
     on.pointerup={if is_dragging(event) { release(is_canceled: false) }}
@@ -126,13 +111,13 @@ pub view Board() {
         rigging={game.plan[i]}
         canopy={canopy}
         is_selected={i == game.selected}
-        is_folded={is_folded(i)}
+        is_folded={show.is_folded(i)}
         is_outlined={not game.shows_folded}
       />
     }
     <Marks market={game.market} scene={game.scene} faults={game.faults} spotlight={spotlight.lit}/>
     <Lampposts market={game.market} scene={game.scene}/>
-    if not @is_on_show {
+    if not show.is_on {
       <Handles market={game.market} awning={game.selected} rigging={game.plan[game.selected]}/>
     }
     <Posts market={game.market} scene={game.scene}/>

@@ -1,11 +1,11 @@
 // The buttons under the board, which can do all that the pointer can do on it.
 import icons { Icon }
-import ./board
 import ./game
 import ./geometry/grid { Point }
 import ./geometry/outline
 import ./keys { Action }
 import ./names
+import ./show
 
 pub view Toolbar() {
   <div class="toolbar">
@@ -46,7 +46,7 @@ pub view Toolbar() {
 }
 
 fn guidance() -> Text {
-  if board.awaits_press { return "Click or tap the board to adjust your plan." }
+  if show.awaits_press { return "Click or tap the board to adjust your plan." }
   name = names.awning_name(game.market, game.selected)
   has_hinge = game.plan[game.selected].hinge is not none
   match game.tool {
