@@ -20,9 +20,7 @@ fn press_send(click: PointerEvent) {
 
   // The page is scrolled as it's drawn.
   await next_draw()
-
-  // A key's click has no count.
-  if click.click_count == 1 and window.scroll_y != scrolled { stray.guard_place_of(click) }
+  if window.scroll_y != scrolled { stray.note_scroll_by(click) }
 }
 
 pub view Dispatch() {

@@ -1,7 +1,9 @@
-// A click or a tap that's meant for Skip ahead, at the place that the page has scrolled it from.
+// A stray click or tap is one that's meant for Skip ahead, at the place that the page has scrolled
+// it from. It does nothing.
 import browser
 import page
 import ./geometry/outline { Vector }
+import ./pixels { has_pixel }
 import ./ride
 
 // This is in pixels of the window.
@@ -9,10 +11,17 @@ var old_place: page.Rect? = none
 
 // Whether the latest press began there. Its click may come after the second is over, and a finger's
 // may be moved to the nearest button.
-pub var is_pressed = false
+pub var is_stray_press = false
 
-// This click or tap on Send the train has made the page scroll.
-pub action guard_place_of(click: PointerEvent) {
+// A key's click has no count. It isn't aimed at a place, so it neither starts a guard nor is stray.
+fn is_aimed(click_count: Int) -> Bool { click_count > 0 }
+
+// This click on Send the train has made the page scroll.
+pub fn note_scroll_by(click: PointerEvent) {
+  if is_aimed(click.click_count) { guard_place_of(click) }
+}
+
+action guard_place_of(click: PointerEvent) {
   restart if running
 
   (x, y) = (click.client_x - click.x, click.client_y - click.y)
@@ -29,34 +38,28 @@ fn at_full_size(drawn: page.Rect) -> page.Rect {
   page.Rect { x, y, width, height }
 }
 
-fn is_stray(pixel: Vector) -> Bool {
+fn is_guarded(pixel: Vector) -> Bool {
   place = @old_place else return false
   button = page.rect(".send") else panic("the button that sent the train isn't drawn")
-  covers(place, pixel) and not (ride.is_moving and covers(at_full_size(button), pixel))
+  has_pixel(place, pixel) and not (ride.is_moving and has_pixel(at_full_size(button), pixel))
 }
 
 // These come before any element's own handlers. A press's default is to move the focus, and a
 // disabled button sends no mousedown.
 task drop_clicks {
   window.on_pointerdown(event => {
-    @is_pressed = is_stray(Vector { x: event.client_x, y: event.client_y })
-    if @is_pressed { event.prevent_default() }
+    @is_stray_press = is_guarded(Vector { x: event.client_x, y: event.client_y })
+    if @is_stray_press { event.prevent_default() }
   }, capture: true)
 
-  window.on_mousedown(event => if @is_pressed { event.prevent_default() }, capture: true)
-
-  // A key's click has no count.
+  window.on_mousedown(event => if @is_stray_press { event.prevent_default() }, capture: true)
   window.on_click(
-    event => if @is_pressed and event.detail > 0 {
+    event => if @is_stray_press and is_aimed(event.detail) {
       event.prevent_default()
       event.stop_propagation()
-      @is_pressed = false
+      @is_stray_press = false
     },
     capture: true,
   )
   await until false
-}
-
-pub fn covers(box: page.Rect, pixel: Vector) -> Bool {
-  box.x <= pixel.x <= box.x + box.width and box.y <= pixel.y <= box.y + box.height
 }

@@ -88,7 +88,7 @@ fn scrolled_tab(width: Int, height: Int, scroll: F64, pointer: Pointer) -> Brows
   tab
 }
 
-fn has_pixel(box: BoundingBox, pixel: Vector) -> Bool {
+fn touches(box: BoundingBox, pixel: Vector) -> Bool {
   box.overlaps(BoundingBox { x: pixel.x - 0.5, y: pixel.y - 0.5, width: 1.0, height: 1.0 })
 }
 
@@ -114,7 +114,7 @@ test "whatever the page scrolls to where Send the train was, no click or tap the
   wait(800ms)
   for across in 0..12 {
     pixel = spot_in(place, (F64(across) + rng.float()) / 12.0, rng.float())
-    if has_pixel(skip, pixel) { continue }
+    if touches(skip, pixel) { continue }
     pointer.slip(tab, pixel, 2.0, 0.0)
     expect settings(tab) == before and tab.is_visible("Skip ahead")
     expect tab.is_focused("Skip ahead")
@@ -130,7 +130,7 @@ test "in that second, all else works: Skip ahead in the old place, other places,
   wait(600ms)
   match deed {
     "skip" => {
-      expect has_pixel(tab.bounding_box(css(".send")), spot_in(place, 0.2, 0.9))
+      expect touches(tab.bounding_box(css(".send")), spot_in(place, 0.2, 0.9))
       tap_at(tab, pointer, spot_in(place, 0.2, 0.9))
       expect verdict(tab) == [clear_through]
     }
@@ -181,7 +181,7 @@ test "the place works again after a second, and at once if a key sent the train"
   }
 
   nudge = spot_in(tab.bounding_box("Nudge down"), 0.5, 0.5)
-  expect has_pixel(place, nudge)
+  expect touches(place, nudge)
   tap_at(tab, :finger, nudge)
   expect listed_faults(tab) == ["The green kite is in the train's way."]
 }
