@@ -5,42 +5,29 @@ import ./rules/canopy { has_hinge_across }
 import ./rules/harm { shows }
 import ./rules/inspection { Fault, shows_at }
 import ./rules/scene { Scene }
-
-// The two awnings that a fault concerns, which are the same one unless it's shared.
-fn concerned(fault: Fault, keepers: [(Size, Size)]) -> (Size, Size) {
-  match fault {
-    :unshaded(basket) => keepers[basket]
-    :off_post(i) | :unhinged(i) | :on_track(i) | :on_lamppost(i, _) => (i, i)
-    :clash(first, second) => (first, second)
-  }
-}
+import ./stalls { Owners, concerned }
 
 // A shared fault goes under the first of its awnings, since nothing may be listed twice.
-pub fn faults_under(awning: Size, keepers: [(Size, Size)], faults: Set<Fault>) -> Set<Fault> {
+pub fn faults_under(awning: Size, keepers: [Owners], faults: Set<Fault>) -> Set<Fault> {
   claim every fault: Fault {
-    result.has(fault) == (faults.has(fault) and concerned(fault, keepers).0 == awning)
+    result.has(fault) == (faults.has(fault) and concerned(fault, keepers).first == awning)
   }
 
-  Set.of(faults.keys().filter(fault => concerned(fault, keepers).0 == awning))
+  Set.of(faults.keys().filter(fault => concerned(fault, keepers).first == awning))
 }
 
 // How many of the faults under an earlier awning's heading concern this awning too.
-pub fn shared_count(
-  awning: Size,
-  earlier: Size,
-  keepers: [(Size, Size)],
-  faults: Set<Fault>,
-) -> Int {
-  faults.keys().count(fault => concerned(fault, keepers) == (earlier, awning))
+pub fn shared_count(awning: Size, earlier: Size, keepers: [Owners], faults: Set<Fault>) -> Int {
+  faults.keys()
+    .count(fault => concerned(fault, keepers) == Owners { first: earlier, second: awning })
 }
 
-fn concerns(fault: Fault, awning: Size, keepers: [(Size, Size)]) -> Bool {
-  (first, second) = concerned(fault, keepers)
-  awning == first or awning == second
+fn concerns(fault: Fault, awning: Size, keepers: [Owners]) -> Bool {
+  concerned(fault, keepers).has(awning)
 }
 
 // An empty heading isn't enough, since a shared fault may be under another.
-pub fn is_ready(awning: Size, keepers: [(Size, Size)], faults: Set<Fault>) -> Bool {
+pub fn is_ready(awning: Size, keepers: [Owners], faults: Set<Fault>) -> Bool {
   claim result == every fault in faults { not concerns(fault, awning, keepers) }
 
   not faults.keys().any(fault => concerns(fault, awning, keepers))
@@ -48,21 +35,21 @@ pub fn is_ready(awning: Size, keepers: [(Size, Size)], faults: Set<Fault>) -> Bo
 
 // Every fault is under the heading of an awning that the market has. By `faults_under`'s claim,
 // it's under no other.
-pub proof fn none_is_left_off(scene: Scene, keepers: [(Size, Size)], fault: Fault) {
+pub proof fn none_is_left_off(scene: Scene, keepers: [Owners], fault: Fault) {
   require keepers.size == scene.baskets.size
-  require every pair in keepers { pair.0 < scene.canopies.size }
+  require every pair in keepers { pair.first < scene.canopies.size }
   require inspection.faults(scene).has(fault)
-  claim concerned(fault, keepers).0 < scene.canopies.size
+  claim concerned(fault, keepers).first < scene.canopies.size
 }
 
 // What "Ready for the train." promises. It doesn't mention a fault, so it can't share a mistake in
 // whom one concerns.
-spec fn does_no_harm(scene: Scene, keepers: [(Size, Size)], awning: Size) -> Bool {
+spec fn does_no_harm(scene: Scene, keepers: [Owners], awning: Size) -> Bool {
   own = scene.canopies[awning]
   has_hinge_across(own) and every spot: Spot {
     (if contains(scene.posts[awning], spot) { covers(own.fixed, spot) })
       and (every i, basket in scene.baskets {
-        if (keepers[i].0 == awning or keepers[i].1 == awning) and contains(basket, spot) {
+        if (keepers[i].first == awning or keepers[i].second == awning) and contains(basket, spot) {
           any canopy in scene.canopies { covers(canopy.open, spot) }
         }
       })
@@ -80,7 +67,7 @@ spec fn does_no_harm(scene: Scene, keepers: [(Size, Size)], awning: Size) -> Boo
 }
 
 // An awning is called ready just when nothing is wrong with it.
-pub proof fn ready_is_true(scene: Scene, keepers: [(Size, Size)], awning: Size) {
+pub proof fn ready_is_true(scene: Scene, keepers: [Owners], awning: Size) {
   require keepers.size == scene.baskets.size, awning < scene.canopies.size
 
   spec found = inspection.faults(scene)
@@ -103,7 +90,7 @@ pub proof fn ready_is_true(scene: Scene, keepers: [(Size, Size)], awning: Size) 
 
 proof fn what_shows_is_harm(
   scene: Scene,
-  keepers: [(Size, Size)],
+  keepers: [Owners],
   awning: Size,
   fault: Fault,
   spot: Spot,
@@ -113,7 +100,7 @@ proof fn what_shows_is_harm(
   claim not does_no_harm(scene, keepers, awning)
 }
 
-proof fn harm_shows(scene: Scene, keepers: [(Size, Size)], awning: Size) {
+proof fn harm_shows(scene: Scene, keepers: [Owners], awning: Size) {
   require keepers.size == scene.baskets.size, awning < scene.canopies.size
   claim does_no_harm(scene, keepers, awning)
     or shows(scene, :unhinged(awning))
@@ -122,6 +109,6 @@ proof fn harm_shows(scene: Scene, keepers: [(Size, Size)], awning: Size) {
     or (any i in 0..scene.lampposts.size { shows(scene, :on_lamppost(awning, i)) })
     or (any i in 0..scene.canopies.size { shows(scene, :clash(min(i, awning), max(i, awning))) })
     or any i, pair in keepers {
-      (pair.0 == awning or pair.1 == awning) and shows(scene, :unshaded(i))
+      (pair.first == awning or pair.second == awning) and shows(scene, :unshaded(i))
     }
 }

@@ -1,5 +1,10 @@
 // The second basket is shared by the second and fourth awnings.
-const rims: List<(Size, Size)> = [(2, 2), (1, 3), (0, 0), (2, 2)]
+const rims: List<Owners> = [
+  Owners.only(2),
+  Owners { first: 1, second: 3 },
+  Owners.only(0),
+  Owners.only(2),
+]
 
 fn headings(faults: List<Fault>) -> List<List<Fault>> {
   List.filled_by(4, awning => faults_under(awning, rims, Set.of(faults)).keys())

@@ -1,6 +1,6 @@
 // Gives away a solution one step at a time: where an awning hangs, and once it's there, its hinge.
 import ./gesture { Change }
-import ./rules/inspection { Fault }
+import ./rules/inspection
 import ./rules/market { Market }
 import ./rules/rigging { Rigging }
 import ./rules/scene { Scene }
@@ -48,14 +48,11 @@ fn awnings_in_trouble(market: Market, plan: [Rigging]) -> List<Size> {
   keepers = stalls.keepers(market)
   var troubled = List<Size>()
   for fault in inspection.faults(Scene(market, plan)) {
-    match fault {
-      :off_post(i) | :unhinged(i) | :on_track(i) | :on_lamppost(i, _) => troubled.push(i)
-      :clash(i, j) => troubled.extend([i, j])
-      :unshaded(basket) => {
-        // An awning that's in place is doing its share, whatever its hinge.
-        (first, second) = keepers[basket]
-        troubled.extend([first, second].filter(i => not is_in_place(market, plan, i)))
-      }
+    owners = stalls.concerned(fault, keepers)
+    for awning in [owners.first, owners.second] {
+      // An awning that's in place is doing its share of the shading, whatever its hinge.
+      is_excused = fault is :unshaded(_) and is_in_place(market, plan, awning)
+      if not is_excused { troubled.push(awning) }
     }
   }
 

@@ -8,7 +8,7 @@ import ./game
 import ./names
 import ./rules/inspection { Fault }
 import ./spotlight
-import ./stalls
+import ./stalls { Owners }
 import ./topics { Topic, faults_about }
 
 table Listing | label: Str {
@@ -97,7 +97,7 @@ view ByAwning() {
   for i in 0..game.plan.size { <AwningFindings awning={i} keepers={@keepers}/> }
 }
 
-view AwningFindings(awning: Size, keepers: [(Size, Size)]) {
+view AwningFindings(awning: Size, keepers: [Owners]) {
   live title = names.awning_title(game.market, awning)
   live faults = checklist.faults_under(awning, keepers, game.faults)
   live is_ready = checklist.is_ready(awning, keepers, game.faults)

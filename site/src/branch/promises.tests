@@ -47,7 +47,10 @@ fn expect_hints_to_clear(market: Market) {
 fn expect_stalls(market: Market) {
   expect Set.of(market.awnings.map(awning => awning.cloth)).size == market.awnings.size
   keepers = stalls.keepers(market)
-  for i in 0..market.awnings.size { expect keepers.count(pair => pair == (i, i)) >= 2 }
+  for i in 0..market.awnings.size {
+    expect keepers.count(pair => pair.first == i and pair.second == i) >= 2
+  }
+
   expect market.baskets.size <= 18
 }
 

@@ -7,7 +7,7 @@ import ../names { Produce }
 import ../rules/market { Market, Track }
 import ../rules/rigging { market_height, market_width }
 import ../rules/scene { Scene }
-import ../stalls
+import ../stalls { Owners }
 
 pub view Ground(market: Market, scene: Scene) {
   live keepers = stalls.keepers(market)
@@ -54,18 +54,18 @@ view Railway(track: Track, ground: Shape) {
 }
 
 // The rim is woven in the color of the awning that the basket is meant for.
-view Basket(center: Point, rim: Shape, produce: Produce, keepers: (Size, Size)) {
+view Basket(center: Point, rim: Shape, produce: Produce, keepers: Owners) {
   <g class="basket" data-produce={produce.name}>
     <title>{produce.name}</title>
-    <path class="wicker tint-{names.color_of(keepers.0).name}" d={outline.path(rim)}/>
+    <path class="wicker tint-{names.color_of(keepers.first).name}" d={outline.path(rim)}/>
     <g
       transform="translate({center.x} {center.y}) rotate({center.x * 37 + center.y * 11})"
       fill={produce.color}
       stroke={produce.accent}
     >
       <circle
-        class="weave tint-{names.color_of(keepers.1).name}"
-        class.shared={keepers.0 != keepers.1}
+        class="weave tint-{names.color_of(keepers.second).name}"
+        class.shared={keepers.is_shared()}
         r="1.78"
       />
       <circle class="hollow" r="1.55"/>

@@ -107,7 +107,7 @@ fn possible_faults(scene: Scene) -> List<Fault> {
   var all = List<Fault>()
   for awning in 0..scene.canopies.size {
     invariant every fault: Fault {
-      if is_about(scene, fault) and 0 <= listed_under(fault) < awning { all.has(fault) }
+      if is_about(scene, fault) and 0 <= tried_with(fault) < awning { all.has(fault) }
     }
 
     all += possible_faults_of(scene, awning)
@@ -125,14 +125,14 @@ fn possible_faults_of(scene: Scene, awning: Size) -> List<Fault> {
   require awning < scene.canopies.size
   claim every fault in result { is_about(scene, fault) }
   claim every fault: Fault {
-    if is_about(scene, fault) and listed_under(fault) == awning { result.has(fault) }
+    if is_about(scene, fault) and tried_with(fault) == awning { result.has(fault) }
   }
 
   own: List<Fault> = [:off_post(awning), :unhinged(awning), :on_track(awning)]
   lampposts = List.filled_by(scene.lampposts.size, lamppost => Fault.on_lamppost(awning, lamppost))
   clashes = List.filled_by(awning, earlier => Fault.clash(earlier, awning))
   prove every fault: Fault {
-    if is_about(scene, fault) and listed_under(fault) == awning {
+    if is_about(scene, fault) and tried_with(fault) == awning {
       match fault {
         :on_lamppost(_, j) => lampposts[j] == fault and lampposts.has(fault)
         :clash(i, _) => clashes[i] == fault and clashes.has(fault)
@@ -144,8 +144,9 @@ fn possible_faults_of(scene: Scene, awning: Size) -> List<Fault> {
   own + lampposts + clashes
 }
 
-// The awning that a fault is listed with, or -1 for none.
-spec fn listed_under(fault: Fault) -> Int {
+// The awning whose `possible_faults_of` has this fault, or -1 for a basket's. For a clash that's
+// the later of the two. It has nothing to do with the heading that the page lists a fault under.
+spec fn tried_with(fault: Fault) -> Int {
   match fault {
     :unshaded(_) => -1
     :off_post(i) | :unhinged(i) | :on_track(i) | :on_lamppost(i, _) | :clash(_, i) => i
