@@ -62,9 +62,7 @@ pub fn end(event: PointerEvent, is_canceled: Bool) {
 fn take_hold(event: PointerEvent) {
   game.grab(place_of(event), handle_under(event), shapes_as_drawn())
   show.note_press()
-
-  // A finger on the board doesn't take the focus from a line that was tapped.
-  spotlight.point_at(none)
+  spotlight.board_pressed()
 }
 
 fn place_of(event: PointerEvent) -> Vector {

@@ -147,16 +147,19 @@ view Lines(topic: Topic, faults: [Fault]) {
 
 view Line(fault: Fault) {
   task forget_spotlight {
-    on_exit(() => spotlight.forget(fault))
+    on_exit(() => spotlight.line_removed(fault))
     await until false
   }
 
-  <li on.pointerenter={spotlight.enter(fault, event)} on.pointerleave={spotlight.point_at(none)}>
+  <li
+    on.pointerenter={spotlight.line_entered(fault, event)}
+    on.pointerleave={spotlight.line_left()}
+  >
     <button
       class="plain"
-      on.click={spotlight.shine_on(fault)}
-      on.focus={spotlight.focus_on(fault)}
-      on.blur={spotlight.shine_on(none)}
+      on.click={spotlight.line_clicked(fault)}
+      on.focus={spotlight.line_focused(fault)}
+      on.blur={spotlight.line_blurred()}
     >
       {names.describe(game.market, fault)}
     </button>

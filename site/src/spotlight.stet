@@ -1,4 +1,5 @@
 // Which fault is picked out on the board: the one whose line is pointed at, or has the focus.
+// Each public function is named for the event that it's to be called on.
 import browser
 import page
 import ./rules/inspection { Fault }
@@ -34,29 +35,36 @@ fn wake_mouse() {
   @is_tabbing = false
 }
 
-// The pointer is at this line, or at none.
-pub fn point_at(line: Fault?) {
+fn note_under_pointer(line: Fault?) {
   @under_pointer = line
   if not @is_tabbing { @lit = line }
 }
 
 // A finger doesn't rest, so it always means the line that it enters.
-pub fn enter(line: Fault, event: PointerEvent) {
+pub fn line_entered(line: Fault, event: PointerEvent) {
   if event.touch { @is_tabbing = false }
-  point_at(line)
+  note_under_pointer(line)
 }
 
-pub fn shine_on(line: Fault?) { @lit = line }
+pub fn line_left() { note_under_pointer(none) }
 
-pub fn focus_on(line: Fault) {
+pub fn line_clicked(line: Fault) { @lit = line }
+
+pub fn line_focused(line: Fault) {
   @lit = line
 
   // A Tab from the browser's own controls is never heard.
   if page.exists(":focus-visible") { @is_tabbing = true }
 }
 
+pub fn line_blurred() { @lit = none }
+
 // A line that goes is never told that it's been left.
-pub fn forget(line: Fault) {
+pub fn line_removed(line: Fault) {
   if @lit == line { @lit = none }
   if @under_pointer == line { @under_pointer = none }
 }
+
+// A finger on the board doesn't take the focus from a line that was tapped, so that line would
+// otherwise stay picked out.
+pub fn board_pressed() { note_under_pointer(none) }
