@@ -69,7 +69,7 @@ view Page() {
 view Stations() {
   <nav aria-label="Markets">
     for i, market in markets key i {
-      is_cleared = progress.is_cleared(market)
+      is_cleared = progress.has_cleared_main(i)
       <button
         class="plain station"
         class.cleared={is_cleared}

@@ -66,7 +66,7 @@ test "an awning that's slid off its post is listed, and the post is ringed" {
   tab = open_tab("/")
   press_all(tab, "n n up n right right right")
   expect listed_faults(tab).has("The fixed part of the red fan doesn't cover its post.")
-  expect (tab.attribute(css(".stray"), "cx"), tab.attribute(css(".stray"), "cy"))
+  expect (tab.attribute(css(".ring"), "cx"), tab.attribute(css(".ring"), "cy"))
     == (some("15"), some("9"))
 }
 

@@ -24,7 +24,7 @@ pub view BranchLine() {
 }
 
 fn suggestion(size: MarketSize) -> Int {
-  progress.branch_line.lowest_uncleared(size)?.number else 1
+  progress.branch_ledger.lowest_uncleared(size)?.number else 1
 }
 
 view Chooser() {
@@ -73,7 +73,7 @@ view Chooser() {
 }
 
 view SizeChoice(size: MarketSize, is_chosen: Bool, on.choose) {
-  live tally = progress.branch_line.tally(size)
+  live tally = progress.branch_ledger.tally(size)
 
   <label class="size size-{size.name}">
     <input

@@ -81,14 +81,14 @@ fn ends_main_line() -> Bool { game.stop is :main(_) and next_market() is none }
 fn next_market() -> Stop? {
   match game.stop {
     :main(current) => next_on_main_line(current)
-    :branch(current) => :branch(try progress.branch_line.next_uncleared(current))
+    :branch(current) => :branch(try progress.branch_ledger.next_uncleared(current))
   }
 }
 
 fn next_on_main_line(current: Size) -> Stop? {
   for offset in 1..markets.size {
     index = (current + offset) % markets.size
-    if not progress.is_cleared(markets[index]) { return :main(index) }
+    if not progress.has_cleared_main(index) { return :main(index) }
   }
 
   none

@@ -41,7 +41,8 @@ pub live faults = inspection.faults(@scene)
 
 pub var selected: Size = 0
 
-// How often an awning has been selected, even one that was selected already.
+// The list brings an awning's heading into view each time that it's selected, even if it was
+// selected already. `selected` doesn't change then, so the list watches this count.
 pub var selections = 0
 
 pub var tool = Tool.move
@@ -62,6 +63,8 @@ pub fn open_market(chosen: Stop) {
   if chosen == @stop { return }
   (@drag, @tool, @shows_folded) = (none, :move, false)
   select(0)
+
+  // `forget_history` would miss this if the two markets happened to have the same plan.
   @history.clear()
   @stop = chosen
   progress.note_playing(@market)

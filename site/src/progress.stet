@@ -5,6 +5,7 @@ import ./branch/ledger { Ledger }
 import ./branch/numbered
 import ./rules/inspection { faults }
 import ./rules/market { Market }
+import ./rules/markets { markets }
 import ./rules/rigging { Rigging }
 import ./rules/scene { Scene }
 import ./stop { Stop }
@@ -22,7 +23,7 @@ live store = storage.slot("awnings", Saved {}, from_text: read_saved)
 // This has a slot of its own, so that no save of a plan, by any version of the page, can lose a
 // hint.
 live ledger_store = storage.slot("awnings-branch-line", Ledger(), from_text: ledger.read_saved)
-pub live branch_line = @ledger_store.value
+pub live branch_ledger = @ledger_store.value
 
 fn read_saved(text: Str) -> Saved? {
   if json.try_decode<Saved>(text) is some(whole) { whole } else { readable_parts(text) }
@@ -60,8 +61,8 @@ pub fn save_plan(market: Market, plan: [Rigging]) {
   @store.change(saved => saved.plans[market.name] = plan)
 }
 
-// This is for the eight. The ledger has the numbered markets.
-pub fn is_cleared(market: Market) -> Bool { @store.value.cleared.has(market.name) }
+// The index is a place among the eight. `branch_ledger` has the numbered markets.
+pub fn has_cleared_main(index: Size) -> Bool { @store.value.cleared.has(markets[index].name) }
 
 // Every caller has to prove that it has a plan for this market with nothing wrong in it.
 pub fn note_cleared(market: Market, plan: [Rigging]) {

@@ -1,5 +1,5 @@
-// "What every numbered market is like", in the ticket's words. It's judged by the game's own rules,
-// and shares nothing with the code that lays a market out.
+// What README.md promises of every numbered market, under "The Branch line". It's judged by the
+// game's own rules, and shares nothing with the code that lays a market out.
 import codec
 import sha256
 import ../geometry/grid { Point }
@@ -110,7 +110,7 @@ pub fn must_slant(market: Market) -> List<Size> {
 }
 
 // Whether the first awning has a working hinge that folds it into one of the others, as hinted. A
-// hinted hinge works too, so this asks a little more than the ticket does.
+// hinted hinge works too, so this asks a little more than README.md promises.
 fn can_fold_into(market: Market, first: Size, along: Heading, others: [Size]) -> Bool {
   hinged_along(market.awnings[first], along).any(rigging => {
     works(market, first, rigging) and others.any(second => {

@@ -11,7 +11,7 @@
 .hazard-ground { fill: #fff200; fill-opacity: 0.52 }
 .hazard-check { fill: #141210 }
 .collision { stroke: #141210; stroke-width: 0.12; stroke-linejoin: round; paint-order: stroke }
-.stray { fill: none; stroke: #d1001f; stroke-width: 0.3 }
+.ring { fill: none; stroke: #d1001f; stroke-width: 0.3 }
 
 .whole { fill: #fff; opacity: 0 }
 .lit .whole { opacity: 0.55 }

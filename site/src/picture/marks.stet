@@ -43,14 +43,14 @@ pub view Marks(market: Market, scene: Scene, faults: Set<Fault>, spotlight: Faul
         }
         :off_post(awning) => {
           post = market.awnings[awning].post
-          <circle class="stray" cx={post.x} cy={post.y} r={least_ring}/>
+          <circle class="ring" cx={post.x} cy={post.y} r={least_ring}/>
         }
         :unhinged(_) => <path class="whole" d={outline.path(ground)}/>
         :on_track(_) | :on_lamppost(_, _) | :clash(_, _) => {
           <path class="collision" fill="url(#hazard)" d={outline.path(ground)}/>
           // A ring finds even a sliver that's too thin to see.
           if outline.extent(ground) is some((middle, radius)) and radius < 2.2 {
-            <circle class="stray" cx={middle.x} cy={middle.y} r={max(radius + 0.9, least_ring)}/>
+            <circle class="ring" cx={middle.x} cy={middle.y} r={max(radius + 0.9, least_ring)}/>
           }
         }
       }

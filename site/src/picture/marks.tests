@@ -48,7 +48,7 @@ test "a collision with a lamppost has one red ring round it" with test_tabs {
   solve_by_hints(tab)
   tab.click("Select the blue sail")
   tab.press("left")
-  expect listed_faults(tab) == ["The blue sail hits lamppost A."] and tab.count(css(".stray")) == 1
-  ring = ["cx", "cy", "r"].filter_map(name => tab.attribute(css(".stray"), name)?.to_float())
+  expect listed_faults(tab) == ["The blue sail hits lamppost A."] and tab.count(css(".ring")) == 1
+  ring = ["cx", "cy", "r"].filter_map(name => tab.attribute(css(".ring"), name)?.to_float())
   expect (ring[0] - 30.2).hypot(ring[1] - 10.4) <= 0.1 and 2.4 <= ring[2] <= 2.5
 }
