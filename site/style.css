@@ -1,4 +1,5 @@
 @import "stet/look";
+@import "./layouts.css";
 
 @palette { color: #b8382b; gray: warm }
 
@@ -15,7 +16,7 @@ html, body { background: var(--paper) }
 
 /* A scroll bar that came and went with the plan would change the board's size. On a sideways phone
    that size goes by the window alone. */
-@media not ((orientation: landscape) and (max-width: 1000px) and (max-height: 480px)) {
+@variant not-sideways {
   html { overflow-y: scroll }
 }
 

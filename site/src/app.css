@@ -46,7 +46,7 @@ main {
 /* A long list scrolls, so that the page keeps its height while something is being dragged. */
 .findings-pane { grid-area: report; contain: size; overflow-y: auto; padding: 0.75rem; border: 1px solid var(--border); border-radius: var(--radius); background: var(--card) }
 
-@media (max-width: 56rem) {
+@variant narrow {
   .page { padding-inline: 0.6rem }
   h1 { font-size: 1.35rem }
   nav { gap: clamp(1px, (100vw - 20rem) / 8, 0.7rem) }
@@ -55,14 +55,14 @@ main {
   .findings-pane { contain: none; min-height: 22rem }
 }
 
-@media (orientation: portrait) and (max-width: 56rem) {
+@variant upright {
   .briefing p { min-height: 2lh }
   .page:has(:global(#notice)) .briefing p { visibility: hidden }
 }
 
 /* On a phone held sideways, the controls stand beside the board, and only the tip and the list
-   scroll. style.css, toolbar.css, dispatch.css, report.css and help.css have the same query. */
-@media (orientation: landscape) and (max-width: 1000px) and (max-height: 480px) {
+   scroll. */
+@variant sideways {
   .page {
     --board-height: min(100dvh - 96px, (100vw - 300px) / 1.5);
     display: grid;

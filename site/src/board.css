@@ -7,6 +7,6 @@
 .on-show { --cloth-opacity: 0.94; --guide-opacity: 0 }
 
 /* Sending the train scrolls to the board, and here that takes in the verdict's place above it. */
-@media (orientation: portrait) and (max-width: 56rem) {
+@variant upright {
   #board { scroll-margin-top: 4rem }
 }

@@ -75,7 +75,7 @@ view Chooser() {
 view SizeChoice(size: MarketSize, is_chosen: Bool, on.choose) {
   live tally = progress.branch_ledger.tally(size)
 
-  <label class="size size-{size.name}">
+  <label class="size" data-size={size.name}>
     <input
       type="radio"
       name="size"

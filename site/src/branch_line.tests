@@ -107,5 +107,5 @@ test "opening another numbered market calls the train off, and clears neither" {
   wait(10s)
   open_branch_line(tab)
   expect verdict(tab) == []
-    and tab.texts(css(".size-quiet .count")) == ["0 cleared, 0 without hints"]
+    and tab.texts(css("[data-size=quiet] .count")) == ["0 cleared, 0 without hints"]
 }

@@ -16,23 +16,29 @@
   .notice { animation: none }
 }
 
-/* On an upright phone the verdict goes over the tip, just above the board, so nothing has to move.
-   app.css and board.css have the same query. */
-@media (orientation: portrait) and (max-width: 56rem) {
-  .verdict { inset: auto 0 calc(100% + 4px); justify-items: stretch }
-  .notice { justify-content: space-between; gap: 0.5rem; min-height: 48px; padding: 2px 2px 2px 0.5rem; box-shadow: none; animation: none }
+/* A phone's board is too small to share, so the verdict is a compact strip in place of the tip. */
+@variant phone {
+  .verdict { justify-items: stretch }
+  .notice { justify-content: space-between; gap: 0.5rem; padding: 2px 2px 2px 0.5rem; box-shadow: none; animation: none }
   .notice p { font-size: 0.85rem; line-height: 1.15 }
-  .notice button { height: 40px; min-height: 0 }
+  .notice button { min-height: 0 }
 }
 
-/* Sideways, the board is too small to share, so the verdict goes under it, in place of the tip. */
-@media (orientation: landscape) and (max-width: 1000px) and (max-height: 480px) {
+/* Upright, that's just above the board, so nothing has to move. */
+@variant upright {
+  .verdict { inset: auto 0 calc(100% + 4px) }
+  .notice { min-height: 48px }
+  .notice button { height: 40px }
+}
+
+/* Sideways, it's just under the board. */
+@variant sideways {
+  .verdict { inset: calc(100% + 3px) 0 auto }
+  .notice { min-height: 44px }
+  .notice button { height: 36px }
+
   .dispatch { grid-template-columns: 1fr auto auto; gap: 4px }
   .dispatch button { grid-column: auto; height: 40px; min-height: 0; padding-inline: 0.5rem; font-size: 0.875rem }
   .dispatch .copy-link { grid-column: 1 / -1; height: 32px }
   .dispatch button:not(.send) :global(svg) { display: none }
-  .verdict { inset: calc(100% + 3px) 0 auto; justify-items: stretch }
-  .notice { justify-content: space-between; gap: 0.5rem; min-height: 44px; padding: 2px 2px 2px 0.5rem; box-shadow: none; animation: none }
-  .notice p { font-size: 0.85rem; line-height: 1.15 }
-  .notice button { height: 36px; min-height: 0 }
 }

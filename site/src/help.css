@@ -15,6 +15,6 @@ h2 { margin: 0; font: 700 1.4rem var(--font-heading) }
 .post { fill: #fffaf0; stroke: var(--tint-dark); stroke-width: 0.3 }
 text { fill: #3b2f25; font-size: 1.7px }
 
-@media (orientation: landscape) and (max-width: 1000px) and (max-height: 480px) {
+@variant sideways {
   .wide-only { display: none }
 }

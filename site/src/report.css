@@ -30,7 +30,7 @@ p { color: var(--muted-foreground) }
 .of-awning h3:hover { background: color-mix(in srgb, var(--tint) 12%, transparent) }
 .of-awning h3:has([aria-pressed="true"]) { background: color-mix(in srgb, var(--tint) 22%, transparent); outline: 2px solid var(--tint); outline-offset: -2px }
 
-@media (orientation: landscape) and (max-width: 1000px) and (max-height: 480px) {
+@variant sideways {
   .segmented { margin-bottom: -0.5rem }
   .segmented button { height: 28px; min-height: 0 }
 }

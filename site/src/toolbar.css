@@ -11,14 +11,14 @@
 
 .guidance { margin: 0; font-size: 0.85rem; color: var(--muted-foreground) }
 
-@media (max-width: 56rem) {
+@variant narrow {
   .toolbar { column-gap: 0.1rem }
   .toolbar .segmented button { padding-inline: 0.35rem; gap: 0.2rem }
   .swatch { width: 1.9rem; min-width: 0 }
   .guidance { min-height: 2lh }
 }
 
-@media (orientation: landscape) and (max-width: 1000px) and (max-height: 480px) {
+@variant sideways {
   .toolbar { grid-area: toolbar; gap: 4px; padding-top: 12px }
   .toolbar button { height: 36px; min-height: 0 }
   .toolbar .segmented button { height: 32px }
