@@ -1,6 +1,4 @@
-.branch-line { width: min(42rem, 100vw - 1.5rem); max-width: none }
-header { display: flex; align-items: center; justify-content: space-between }
-h2 { margin: 0; font: 700 1.4rem var(--font-heading) }
+.branch-line { --dialog-width: 42rem }
 
 form { display: grid; gap: 0.6rem; max-width: none }
 .sizes { display: grid; grid-template-columns: repeat(auto-fit, minmax(11rem, 1fr)); gap: 0.5rem }

@@ -1,9 +1,8 @@
 // The ninth stop, where a numbered market is chosen.
-import icons { Icon }
-import widgets/dialog
 import ./branch/numbered { MarketSize, Numbered, last_number, parse_number }
 import ./game
 import ./progress
+import ./titled_dialog { TitledDialog }
 
 var is_open = false
 
@@ -11,15 +10,14 @@ pub fn open() { @is_open = true }
 
 pub view BranchLine() {
   if @is_open {
-    <dialog.Dialog class="branch-line" aria-label="Choose a market" on.close={@is_open = false}>
-      <header>
-        <h2>"Branch line"</h2>
-        <button class="ghost icon" aria-label="Close" on.click={@is_open = false}>
-          <Icon name={icons.x}/>
-        </button>
-      </header>
+    <TitledDialog
+      title="Branch line"
+      class="branch-line"
+      aria-label="Choose a market"
+      on.close={@is_open = false}
+    >
       <Chooser/>
-    </dialog.Dialog>
+    </TitledDialog>
   }
 }
 

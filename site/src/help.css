@@ -1,6 +1,4 @@
-.help { width: min(50rem, 100vw - 1.5rem); max-width: none }
-header { display: flex; align-items: center; justify-content: space-between }
-h2 { margin: 0; font: 700 1.4rem var(--font-heading) }
+.help { --dialog-width: 50rem }
 .pages { display: flex; flex-wrap: wrap; gap: 1rem 2rem; font-size: 0.92rem }
 .pages > :global(*) { flex: 1 1 17rem; margin: 0 }
 .rules { display: grid; gap: 0.6rem; align-content: start }

@@ -1,8 +1,8 @@
 // The rules and the keys, for the player.
 import icons { Icon }
-import widgets/dialog
 import widgets/shortcuts
 import ./keys
+import ./titled_dialog { TitledDialog }
 
 pub view Help() {
   var is_open = false
@@ -11,18 +11,17 @@ pub view Help() {
     <Icon name={icons.circle_question_mark}/><span class="wide-only">"How to play"</span>
   </button>
   if @is_open {
-    <dialog.Dialog class="help" aria-label="How to play" on.close={@is_open = false}>
-      <header>
-        <h2>"How to play"</h2>
-        <button class="ghost icon" aria-label="Close" on.click={@is_open = false}>
-          <Icon name={icons.x}/>
-        </button>
-      </header>
+    <TitledDialog
+      title="How to play"
+      class="help"
+      aria-label="How to play"
+      on.close={@is_open = false}
+    >
       <div class="pages">
         <Rules/>
         <shortcuts.Sheet commands={keys.commands}/>
       </div>
-    </dialog.Dialog>
+    </TitledDialog>
   }
 }
 
