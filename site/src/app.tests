@@ -1,6 +1,7 @@
 import test_tabs { BoundingBox, BrowserTab, css, open_tab, wait }
 import ./helpers {
-  awning_headings, corners, drag, is_within, listed_faults, press_all, solve_by_hints, tab_on,
+  awning_headings, corners, drag, is_within, listed_faults, packed_on, press_all, solve_by_hints,
+  tab_on,
 }
 
 with test_tabs
@@ -214,10 +215,6 @@ test "upright phones and desktops have the toolbar under the board, and the titl
   (board, toolbar) = (tab.bounding_box(css("#board")), tab.bounding_box(css(".toolbar")))
   expect board.width.is_near(board_width, 0.1) and toolbar.y > board.y + board.height
   expect tab.bounding_box(css("h1")).width > 100.0
-}
-
-fn packed_on(width: Int, height: Int, has_touch: Bool) -> BrowserTab {
-  tab_on("/?market=packed-9999", width, height, has_touch)
 }
 
 fn expect_apart_within(boxes: [BoundingBox], window: BoundingBox) {

@@ -2,14 +2,11 @@ import random
 import test_tabs { BrowserTab, css, open_tab, wait }
 import ./geometry/outline { Vector }
 import ./helpers {
-  Pointer, clear_through, corners, drag, has_skirt_at, hold, listed_faults, pixel_at, press_all,
-  solved_first_train, verdict,
+  Pointer, clear_through, corners, drag, has_skirt_at, hold, kite, kite_at_start, listed_faults,
+  pixel_at, press_all, solved_first_train, verdict,
 }
 
 with test_tabs
-
-const kite = ".tint-green .fixed .cloth"
-const kite_at_start: List<Text> = ["52 6", "60 0", "60 20", "68 6"]
 
 test "the first market is solved by dragging two awnings and drawing two hinges" {
   tab = open_tab("/")

@@ -2,24 +2,17 @@ import random
 import test_tabs { BrowserTab, css, open_tab }
 import ./geometry/outline { Vector }
 import ./helpers {
-  Pointer, awning_headings, has_skirt_at, listed_faults, pixel_at, scroll_to_foot, tab_on,
+  Pointer, at_foot, awning_headings, has_skirt_at, listed_faults, pixel_at, press_all, tab_on,
+  with_list,
 }
 
 with test_tabs
-
-fn first_train_at_foot(width: Int, height: Int, has_touch: Bool) -> BrowserTab {
-  tab = tab_on("/", width, height, has_touch)
-  tab.click("By awning")
-  scroll_to_foot(tab)
-  expect tab.bounding_box(css(".page")).y < 0.0
-  tab
-}
 
 test "at the foot of the page, a dragged awning stays under a pointer that wobbles" {
   set_time_limit(120s)
   (width, height) = each((820, 1200), (430, 990))
   (pointer, wobbles) = (each(Pointer.mouse, Pointer.finger), each(1..=3))
-  tab = first_train_at_foot(width, height, pointer == :finger)
+  tab = at_foot(with_list("By awning", tab_on("/", width, height, pointer == :finger)))
   board = tab.bounding_box(css("#board"))
   goal = pixel_at(tab, 38.0, 31.0)
   pointer.press(tab, pixel_at(tab, 34.0, 38.0))
@@ -45,7 +38,7 @@ fn click_and_expect_still(tab: BrowserTab, button: Str, times: Int) {
 test "at the foot of the page, nudges, Undo and hints leave the board where it is" {
   set_time_limit(120s)
   (width, height) = each((820, 1200), (430, 990))
-  tab = first_train_at_foot(width, height, each(true, false))
+  tab = at_foot(with_list("By awning", tab_on("/", width, height, each(true, false))))
   click_and_expect_still(tab, "Select the blue skirt", 1)
   click_and_expect_still(tab, "Nudge right", 4)
   click_and_expect_still(tab, "Nudge up", 7)
@@ -90,7 +83,7 @@ test "no change to the plan moves a board that's in sight, however little of it 
   for _ in 0..8 {
     match rng.below(4) {
       0 => press_unseen(tab, ["Start over", "Hint", "Undo", "Redo"][rng.below(4)])
-      1 => helpers.press_all(tab, ["n up", "down", "h e", "a r"][rng.below(4)])
+      1 => press_all(tab, ["n up", "down", "h e", "a r"][rng.below(4)])
       else => drag_at_random(tab, edit rng)
     }
 
@@ -121,7 +114,7 @@ fn room_at_foot(tab: BrowserTab, height: F64) -> F64 {
 
 test "the room at the foot goes when the page is scrolled up, or the phone is turned" {
   set_time_limit(120s)
-  tab = first_train_at_foot(390, 844, true)
+  tab = at_foot(with_list("By awning", tab_on("/", 390, 844, true)))
   for _ in 0..4 { press_unseen(tab, "Hint") }
   expect room_at_foot(tab, 844.0) > 30.0
   if each(true, false) {

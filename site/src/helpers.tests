@@ -1,52 +1,26 @@
+// What the page tests share, from opening a page to reading it back.
 import json { Json }
 import test_tabs { BoundingBox, BrowserTab, css, open_blank_tab, open_tab }
 import ./geometry/outline { Vector }
 import ./rules/market { Market }
 import ./rules/rigging { Rigging }
 
-// The corners of a drawn path, sorted, so that it doesn't matter which comes first.
-pub fn corners(tab: BrowserTab, selector: Str) -> List<Text> {
-  path = tab.attribute(css(selector), "d") else ""
-  var found = Set<Text>()
-  for corner in path.replace("M", "L").replace("Z", "").split('L') {
-    if not corner.is_empty() { found.add(corner) }
-  }
+// Opening a page
 
-  var listed = List<Text>()
-  for corner in found { listed.push(corner) }
-  listed.sorted()
+// A touch screen has larger buttons.
+pub fn tab_on(address: Str, width: Int, height: Int, has_touch: Bool) -> BrowserTab {
+  tab = open_blank_tab()
+  if has_touch { tab.add_touch_screen() }
+  tab.resize(width, height)
+  tab.visit(address)
+  tab
 }
 
-// Begins a drag, and leaves the button down. The places are on the market's grid.
-pub fn hold(tab: BrowserTab, from: (F64, F64), to: (F64, F64)) {
-  tab.point_at(css("#board"), from.0, from.1)
-  tab.pointer_down()
-  tab.point_at(css("#board"), to.0, to.1)
-}
-
-pub fn drag(tab: BrowserTab, from: (F64, F64), to: (F64, F64)) {
-  hold(tab, from, to)
-  tab.pointer_up()
-}
-
-pub fn listed_faults(tab: BrowserTab) -> List<Text> { tab.texts(css(".findings li")) }
-
-// The headings By awning, such as "Red fan 4", or "Red fan ✓" for one that has a check mark.
-pub fn awning_headings(tab: BrowserTab) -> List<Text> {
-  tab.texts(css(".of-awning h3 button")).map(title => {
-    tally = ".findings[aria-label='{title}'] .tally"
-    "{title} {tab.texts(css(tally))[0]}{"✓".repeat(tab.count(css("{tally} svg")))}"
-  })
-}
-
-pub fn press_all(tab: BrowserTab, keys: Str) {
-  for key in keys.split(' ') { tab.press(key) }
-}
-
-pub fn solve_by_hints(tab: BrowserTab) {
-  for _ in 0..12 {
-    if not tab.is_disabled("Hint") { tab.click("Hint") }
-  }
+// Sound needs a real browser, which is slow.
+pub fn silent_tab(address: Str) -> BrowserTab {
+  tab = open_tab(address)
+  tab.click("Sound")
+  tab
 }
 
 data Saved { last_played: Text, plans: Map<Text, List<Rigging>> }
@@ -62,24 +36,52 @@ pub fn tab_with(market: Market, plan: List<Rigging>) -> BrowserTab {
   tab
 }
 
-pub fn heading(tab: BrowserTab) -> List<Text> { tab.texts(css(".briefing h2")) }
-
-pub fn verdict(tab: BrowserTab) -> List<Text> { tab.texts(css(".verdict p")) }
-
-pub fn is_within(inner: BoundingBox, outer: BoundingBox) -> Bool {
-  outer.x <= inner.x
-    and inner.x + inner.width <= outer.x + outer.width
-    and outer.y <= inner.y
-    and inner.y + inner.height <= outer.y + outer.height
+// Packed 9999, which has a long list.
+pub fn packed_on(width: Int, height: Int, has_touch: Bool = false) -> BrowserTab {
+  tab = tab_on("/?market=packed-9999", width, height, has_touch)
+  tab.set_frame_rate(10)
+  tab
 }
 
-pub const clear_through = "Clear through, and every basket back in the shade!"
-
-// Sound needs a real browser, which is slow.
-pub fn silent_tab(address: Str) -> BrowserTab {
-  tab = open_tab(address)
+// The last hint leaves the green kite selected, unless another awning is named.
+pub fn solved_first_train(
+  width: Int = 1280,
+  height: Int = 800,
+  has_touch: Bool = false,
+  selecting: Str? = none,
+) -> BrowserTab {
+  tab = tab_on("/", width, height, has_touch)
+  tab.set_frame_rate(10)
   tab.click("Sound")
+  for _ in 0..4 { tab.click("Hint") }
+  if selecting is some(awning) { tab.click("Select the {awning}") }
   tab
+}
+
+// The same tab, with this choice of list.
+pub fn with_list(choice: Str, tab: BrowserTab) -> BrowserTab {
+  tab.click(choice)
+  tab
+}
+
+// The same tab, scrolled to its foot. The wheel is turned over the board, since over the list it
+// might scroll only that.
+pub fn at_foot(tab: BrowserTab) -> BrowserTab {
+  tab.scroll_by(css("#board"), 0.0, 5000.0)
+  expect tab.bounding_box(css(".page")).y < 0.0
+  tab
+}
+
+// Playing by keys and buttons
+
+pub fn press_all(tab: BrowserTab, keys: Str) {
+  for key in keys.split(' ') { tab.press(key) }
+}
+
+pub fn solve_by_hints(tab: BrowserTab) {
+  for _ in 0..12 {
+    if not tab.is_disabled("Hint") { tab.click("Hint") }
+  }
 }
 
 pub fn open_branch_line(tab: BrowserTab) { tab.click(css(".station[aria-label='Branch line']")) }
@@ -91,17 +93,25 @@ pub fn choose_market(tab: BrowserTab, size: Str, number: Str) {
   tab.click("Open market")
 }
 
-// A touch screen has larger buttons.
-pub fn tab_on(address: Str, width: Int, height: Int, has_touch: Bool) -> BrowserTab {
-  tab = open_blank_tab()
-  if has_touch { tab.add_touch_screen() }
-  tab.resize(width, height)
-  tab.visit(address)
-  tab
+// Playing by pointer
+
+// Begins a drag, and leaves the button down. The places are on the market's grid.
+pub fn hold(tab: BrowserTab, from: (F64, F64), to: (F64, F64)) {
+  tab.point_at(css("#board"), from.0, from.1)
+  tab.pointer_down()
+  tab.point_at(css("#board"), to.0, to.1)
 }
 
-// The wheel is turned over the board, since over the list it might scroll only that.
-pub fn scroll_to_foot(tab: BrowserTab) { tab.scroll_by(css("#board"), 0.0, 5000.0) }
+pub fn drag(tab: BrowserTab, from: (F64, F64), to: (F64, F64)) {
+  hold(tab, from, to)
+  tab.pointer_up()
+}
+
+// Where a place on the market's grid is in the window.
+pub fn pixel_at(tab: BrowserTab, x: F64, y: F64) -> Vector {
+  board = tab.bounding_box(css("#board"))
+  Vector { x, y }.times(board.width / 72.0).plus(Vector { x: board.x, y: board.y })
+}
 
 // Page tests have no stylus.
 pub type Pointer = mouse | finger
@@ -133,18 +143,6 @@ pub fn Pointer.lift(self, tab: BrowserTab) {
   }
 }
 
-// Where a place on the market's grid is in the window.
-pub fn pixel_at(tab: BrowserTab, x: F64, y: F64) -> Vector {
-  board = tab.bounding_box(css("#board"))
-  Vector { x, y }.times(board.width / 72.0).plus(Vector { x: board.x, y: board.y })
-}
-
-// Whether First Train's blue skirt is centered here, and turned as it starts.
-pub fn has_skirt_at(tab: BrowserTab, x: Int, y: Int) -> Bool {
-  corners(tab, "#cloth-1 path")
-    == ["{x - 7} {y - 9}", "{x - 7} {y + 9}", "{x + 7} {y - 5}", "{x + 7} {y + 5}"].sorted()
-}
-
 // Presses at a pixel, goes so many pixels from there, and lifts.
 pub fn Pointer.slip(self, tab: BrowserTab, from: Vector, x: F64, y: F64) {
   @press(tab, from)
@@ -152,10 +150,55 @@ pub fn Pointer.slip(self, tab: BrowserTab, from: Vector, x: F64, y: F64) {
   @lift(tab)
 }
 
-pub fn solved_first_train(width: Int, height: Int, has_touch: Bool) -> BrowserTab {
-  tab = tab_on("/", width, height, has_touch)
-  tab.set_frame_rate(10)
-  tab.click("Sound")
-  for _ in 0..4 { tab.click("Hint") }
-  tab
+// Reading the page's words
+
+pub fn heading(tab: BrowserTab) -> List<Text> { tab.texts(css(".briefing h2")) }
+
+pub fn verdict(tab: BrowserTab) -> List<Text> { tab.texts(css(".verdict p")) }
+
+pub const clear_through = "Clear through, and every basket back in the shade!"
+pub const all_eight_cleared = "That's all 8 markets cleared, and not a mango bruised!"
+
+pub fn listed_faults(tab: BrowserTab) -> List<Text> { tab.texts(css(".findings li")) }
+
+// The headings By awning, such as "Red fan 4", or "Red fan ✓" for one that has a check mark.
+pub fn awning_headings(tab: BrowserTab) -> List<Text> {
+  tab.texts(css(".of-awning h3 button")).map(title => {
+    tally = ".findings[aria-label='{title}'] .tally"
+    "{title} {tab.texts(css(tally))[0]}{"✓".repeat(tab.count(css("{tally} svg")))}"
+  })
+}
+
+// Reading the board
+
+// The corners of a drawn path, sorted, so that it doesn't matter which comes first.
+pub fn corners(tab: BrowserTab, selector: Str) -> List<Text> {
+  path = tab.attribute(css(selector), "d") else ""
+  var found = Set<Text>()
+  for corner in path.replace("M", "L").replace("Z", "").split('L') {
+    if not corner.is_empty() { found.add(corner) }
+  }
+
+  var listed = List<Text>()
+  for corner in found { listed.push(corner) }
+  listed.sorted()
+}
+
+// First Train's green kite.
+pub const kite = ".tint-green .fixed .cloth"
+pub const kite_at_start: List<Text> = ["52 6", "60 0", "60 20", "68 6"]
+
+// Whether First Train's blue skirt is centered here, and turned as it starts.
+pub fn has_skirt_at(tab: BrowserTab, x: Int, y: Int) -> Bool {
+  corners(tab, "#cloth-1 path")
+    == ["{x - 7} {y - 9}", "{x - 7} {y + 9}", "{x + 7} {y - 5}", "{x + 7} {y + 5}"].sorted()
+}
+
+// Reading the layout
+
+pub fn is_within(inner: BoundingBox, outer: BoundingBox) -> Bool {
+  outer.x <= inner.x
+    and inner.x + inner.width <= outer.x + outer.width
+    and outer.y <= inner.y
+    and inner.y + inner.height <= outer.y + outer.height
 }

@@ -3,8 +3,8 @@ import test_tabs { BrowserTab, css, open_tab, wait }
 import ./geometry/grid { Point }
 import ./geometry/outline { Vector }
 import ./helpers {
-  Pointer, awning_headings, corners, hold, listed_faults, press_all, silent_tab, solve_by_hints,
-  tab_on, tab_with, verdict,
+  Pointer, awning_headings, choose_market, corners, heading, hold, listed_faults, packed_on,
+  press_all, silent_tab, solve_by_hints, tab_with, verdict, with_list,
 }
 import ./rules/inspection { faults }
 import ./rules/market { Market }
@@ -312,9 +312,9 @@ test "the choice of list is remembered, for all markets" {
   set_time_limit(120s)
   tab = open_tab("/")
   tab.click("By awning")
-  helpers.choose_market(tab, "Quiet", "1")
+  choose_market(tab, "Quiet", "1")
   tab.reload()
-  expect helpers.heading(tab) == ["Quiet 1"]
+  expect heading(tab) == ["Quiet 1"]
   expect chosen_list(tab) == ["By awning"] and awning_headings(tab).size == 3
   tab.click("By problem")
   tab.reload()
@@ -393,13 +393,6 @@ fn lit_by(tab: BrowserTab, key: Str, presses: Size) -> List<List<Text?>> {
   })
 }
 
-fn packed_tab(width: Int, height: Int, choice: Str) -> BrowserTab {
-  tab = tab_on("/?market=packed-9999", width, height, false)
-  tab.set_frame_rate(10)
-  tab.click(choice)
-  tab
-}
-
 fn mark_of(tab: BrowserTab, line: Str) -> List<Text?> {
   tab.hover(css("li", text: line))
   lit_mark(tab)
@@ -408,7 +401,7 @@ fn mark_of(tab: BrowserTab, line: Str) -> List<Text?> {
 test "Tab picks out the same with the mouse resting on Packed 9999's list as with it off" {
   set_time_limit(120s)
   (choice, rest) = (each("By awning", "By problem"), each("lychees", "By awning"))
-  plain = packed_tab(1366, 768, choice)
+  plain = with_list(choice, packed_on(1366, 768))
   plain.hover(css("h1"))
 
   // From By problem, the first Tab reaches By awning, and then there are 28 lines.
@@ -420,7 +413,7 @@ test "Tab picks out the same with the mouse resting on Packed 9999's list as wit
       == mark_of(plain, "The fixed part of the purple boot doesn't cover its post.")
   }
 
-  tab = packed_tab(1366, 768, choice)
+  tab = with_list(choice, packed_on(1366, 768))
   tab.hover(rest)
   expect lit_by(tab, "tab", expected.size) == expected
   expect mark_of(tab, "longans") == mark_of(plain, "longans")
@@ -432,7 +425,7 @@ test "wherever the mouse rests, the board picks out just the line that Tab has r
   seed = each(0..6)
   var rng = random.new(seed)
   (width, height) = [(1366, 657), (667, 375), (600, 700)][seed % 3]
-  tab = packed_tab(width, height, if seed < 3 { "By awning" } else { "By problem" })
+  tab = with_list(if seed < 3 { "By awning" } else { "By problem" }, packed_on(width, height))
   lines = listed_faults(tab)
   marks = lines.map(line => mark_of(tab, line))
 
@@ -458,7 +451,7 @@ test "wherever the mouse rests, the board picks out just the line that Tab has r
 
 test "after Tab, the least use of the mouse or a tap picks out the line that it's on" {
   set_time_limit(120s)
-  tab = packed_tab(1366, 768, "By awning")
+  tab = with_list("By awning", packed_on(1366, 768))
   lychees = mark_of(tab, "lychees")
   box = tab.bounding_box("lychees")
   rest = Vector { x: box.x + 10.0, y: box.y + 5.0 }

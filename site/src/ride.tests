@@ -1,6 +1,9 @@
 import test_tabs { BrowserTab, css, open_tab, wait }
 import ./geometry/grid { Point }
-import ./helpers { listed_faults, press_all, solve_by_hints, tab_with, verdict }
+import ./helpers {
+  all_eight_cleared, clear_through, heading, listed_faults, press_all, silent_tab, solve_by_hints,
+  tab_with, verdict,
+}
 import ./rules/market { Market }
 import ./rules/markets { markets }
 import ./rules/rigging { Hinge, Rigging }
@@ -8,19 +11,12 @@ import ./rules/scene { Scene }
 
 with test_tabs
 
-// Sound needs a real browser, in which a whole run is slow.
-fn quiet_tab() -> BrowserTab {
-  tab = open_tab("/")
-  tab.click("Sound")
-  tab
-}
-
 fn folded(tab: BrowserTab) -> List<Str> {
   ["red", "blue", "green"].filter(color => tab.count(css(".folded.tint-{color}")) == 1)
 }
 
 test "the market folds and reopens in a ripple, and is then cleared" {
-  tab = quiet_tab()
+  tab = silent_tab("/")
   tab.set_frame_rate(20)
   solve_by_hints(tab)
   tab.click("Send the train")
@@ -33,15 +29,15 @@ test "the market folds and reopens in a ripple, and is then cleared" {
   }
 
   expect stages == ["", "red", "red blue", "red blue green", "blue green", "green", ""]
-  expect verdict(tab) == ["Clear through, and every basket back in the shade!"]
+  expect verdict(tab) == [clear_through]
   tab.click("Next market")
-  expect tab.texts(css("h2")) == ["Turn About"] and verdict(tab) == []
+  expect heading(tab) == ["Turn About"] and verdict(tab) == []
   tab.reload()
   expect tab.count(css(".station.cleared")) == 1 and tab.is_visible("First Train, cleared")
 }
 
 test "the train stops short of an awning that's in its way, and leaves when that's moved" {
-  tab = quiet_tab()
+  tab = silent_tab("/")
   tab.set_frame_rate(20)
   tab.click("Send the train")
   wait(6s)
@@ -54,7 +50,7 @@ test "the train stops short of an awning that's in its way, and leaves when that
 }
 
 test "a train that gets by doesn't clear a market that has other faults" {
-  tab = quiet_tab()
+  tab = silent_tab("/")
   press_all(tab, "n n up t t")
   expect verdict(tab) == ["The train got by, with 8 problems still to put right."]
   expect tab.count(css(".station.cleared")) == 0
@@ -67,7 +63,7 @@ test "a single fault keeps a market from being cleared, though the train gets by
     ("Elbow Room", "red skirt", "h up", "The red skirt and the blue sail fold into each other."),
     ("Rush Hour", "blue kite", "up", "The fixed part of the blue kite doesn't cover its post."),
   )
-  tab = quiet_tab()
+  tab = silent_tab("/")
   tab.click(market)
   solve_by_hints(tab)
   tab.click("Select the {awning}")
@@ -79,7 +75,7 @@ test "a single fault keeps a market from being cleared, though the train gets by
 }
 
 test "changing the plan or the market calls the train off" {
-  tab = quiet_tab()
+  tab = silent_tab("/")
   tab.set_frame_rate(10)
   solve_by_hints(tab)
   tab.click("Send the train")
@@ -91,7 +87,7 @@ test "changing the plan or the market calls the train off" {
 }
 
 test "a plan that another tab spoils while the train runs clears nothing" {
-  tab = quiet_tab()
+  tab = silent_tab("/")
   tab.set_frame_rate(10)
   solve_by_hints(tab)
   other = open_tab("/")
@@ -105,7 +101,7 @@ test "a plan that another tab spoils while the train runs clears nothing" {
 }
 
 test "two tabs that run their trains at once each clear their own market" {
-  tabs = [quiet_tab(), open_tab("/")]
+  tabs = [silent_tab("/"), open_tab("/")]
   tabs[1].click("Lamplighter")
   for tab in tabs {
     tab.set_frame_rate(10)
@@ -122,17 +118,17 @@ test "two tabs that run their trains at once each clear their own market" {
 
 test "the markets can be played to the end, and one that was skipped comes round again" {
   set_time_limit(120s)
-  tab = quiet_tab()
+  tab = silent_tab("/")
   tab.click("Turn About")
   for played in 1..=markets.size {
-    expect tab.texts(css("h2")) == [markets[played % markets.size].name]
+    expect heading(tab) == [markets[played % markets.size].name]
     solve_by_hints(tab)
     tab.click("Send the train")
     tab.click("Skip ahead")
     if played < markets.size { tab.click("Next market") }
   }
 
-  expect verdict(tab) == ["That's all 8 markets cleared, and not a mango bruised!"]
+  expect verdict(tab) == [all_eight_cleared]
 }
 
 test "the sound stays off once it's turned off, and the train runs without it" {
@@ -157,7 +153,7 @@ test "the train runs with the sound on" {
 }
 
 test "a double click sends the train, and doesn't skip its run" {
-  tab = quiet_tab()
+  tab = silent_tab("/")
   tab.double_click(css(".send"))
   expect tab.is_visible("Skip ahead") and verdict(tab) == []
 }
@@ -167,7 +163,7 @@ fn expect_to_clear(market: Market, plan: List<Rigging>) {
   tab.click("Sound")
   press_all(tab, "t t")
   expect listed_faults(tab) == [] and not tab.is_disabled("Start over")
-  expect verdict(tab) == ["Clear through, and every basket back in the shade!"]
+  expect verdict(tab) == [clear_through]
 }
 
 test "a fixed part may be in two pieces, with the post under only one" {
@@ -189,7 +185,7 @@ test "an open flap may pass over a lamppost" {
 }
 
 test "a market stays cleared when its plan is given up" {
-  tab = quiet_tab()
+  tab = silent_tab("/")
   solve_by_hints(tab)
   press_all(tab, "t t")
   tab.click("Start over")

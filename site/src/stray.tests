@@ -2,7 +2,8 @@ import random
 import test_tabs { BoundingBox, BrowserTab, css, wait }
 import ./geometry/outline { Vector }
 import ./helpers {
-  Pointer, clear_through, listed_faults, scroll_to_foot, solved_first_train, verdict,
+  Pointer, at_foot, clear_through, has_skirt_at, listed_faults, pixel_at, solved_first_train,
+  verdict,
 }
 
 with test_tabs
@@ -36,15 +37,9 @@ fn send_and_scroll(tab: BrowserTab, pointer: Pointer) -> BoundingBox {
   place
 }
 
-fn phone_at_foot() -> BrowserTab {
-  tab = solved_first_train(390, 844, true)
-  scroll_to_foot(tab)
-  tab
-}
-
 test "a tap where Send the train was does nothing for a second, and Nudge down then works" {
   set_time_limit(120s)
-  tab = phone_at_foot()
+  tab = at_foot(solved_first_train(390, 844, true))
   before = settings(tab)
   place = send_and_scroll(tab, :finger)
   nudge = tab.bounding_box("Nudge down")
@@ -65,7 +60,7 @@ test "a tap where Send the train was does nothing for a second, and Nudge down t
 
 test "Skip ahead and T work at once, though the page has scrolled" {
   set_time_limit(120s)
-  tab = phone_at_foot()
+  tab = at_foot(solved_first_train(390, 844, true))
   _ = send_and_scroll(tab, :finger)
   wait(500ms)
   if each(true, false) { tab.tap("Skip ahead") } else { tab.press("t") }
@@ -136,7 +131,7 @@ test "in that second, all else works: Skip ahead in the old place, other places,
     }
     "elsewhere" => {
       tap_at(tab, pointer, spot_in(place, 0.5, 0.5))
-      tap_at(tab, pointer, helpers.pixel_at(tab, 13.0, 12.0))
+      tap_at(tab, pointer, pixel_at(tab, 13.0, 12.0))
       expect settings(tab).2 == "Select the red fan"
     }
     "key" => {
@@ -145,9 +140,9 @@ test "in that second, all else works: Skip ahead in the old place, other places,
       expect listed_faults(tab) == ["The green kite is in the train's way."]
     }
     else => {
-      skirt = Vector { ..spot_in(place, 0.5, 0.5), x: helpers.pixel_at(tab, 32.0, 0.0).x }
+      skirt = Vector { ..spot_in(place, 0.5, 0.5), x: pixel_at(tab, 32.0, 0.0).x }
       pointer.slip(tab, skirt, 10.0, 0.0)
-      expect helpers.has_skirt_at(tab, 40, 31) and tab.count(css(".train")) == 0
+      expect has_skirt_at(tab, 40, 31) and tab.count(css(".train")) == 0
     }
   }
 }
@@ -157,7 +152,7 @@ test "a stray press that's held takes hold of nothing until it's a drag, even pa
   tab = scrolled_tab(390, 600, 440.0, :mouse)
   before = settings(tab)
   place = send_and_scroll(tab, :mouse)
-  skirt = Vector { ..spot_in(place, 0.5, 0.5), x: helpers.pixel_at(tab, 32.0, 0.0).x }
+  skirt = Vector { ..spot_in(place, 0.5, 0.5), x: pixel_at(tab, 32.0, 0.0).x }
   wait(600ms)
   Pointer.mouse.press(tab, skirt)
   tab.press("escape")
@@ -165,12 +160,12 @@ test "a stray press that's held takes hold of nothing until it's a drag, even pa
   expect settings(tab) == before
   Pointer.mouse.move(tab, Vector { ..skirt, x: skirt.x + 10.0 })
   Pointer.mouse.lift(tab)
-  expect helpers.has_skirt_at(tab, 40, 31) and settings(tab).2 == "Select the blue skirt"
+  expect has_skirt_at(tab, 40, 31) and settings(tab).2 == "Select the blue skirt"
 }
 
 test "the place works again after a second, and at once if a key sent the train" {
   set_time_limit(120s)
-  tab = phone_at_foot()
+  tab = at_foot(solved_first_train(390, 844, true))
   place = tab.bounding_box(css(".send"))
   match each("tap", "enter", "t") {
     "tap" => {

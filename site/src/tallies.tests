@@ -3,8 +3,8 @@ import test_tabs { BrowserTab, css, open_tab, wait }
 import ./branch/builder
 import ./branch/numbered
 import ./helpers {
-  awning_headings, choose_market, clear_through, heading, listed_faults, open_branch_line,
-  press_all, silent_tab, solve_by_hints, verdict,
+  all_eight_cleared, awning_headings, choose_market, clear_through, heading, listed_faults,
+  open_branch_line, press_all, silent_tab, solve_by_hints, verdict,
 }
 import ./rules/markets { markets }
 
@@ -196,7 +196,7 @@ test "an earlier save still opens, and the verdict for all eight belongs to thos
   }
 
   press_all(tab, "t t")
-  expect verdict(tab) == ["That's all 8 markets cleared, and not a mango bruised!"]
+  expect verdict(tab) == [all_eight_cleared]
   expect tab.texts(css(".verdict button")) == ["Branch line"]
   tab.click(css(".verdict button"))
   tab.click("Open market")

@@ -1,10 +1,7 @@
 import test_tabs { css, open_tab }
-import ./helpers { corners, drag, hold, listed_faults, press_all }
+import ./helpers { corners, drag, hold, kite, kite_at_start, listed_faults, press_all }
 
 with test_tabs
-
-const kite = ".tint-green .fixed .cloth"
-const kite_at_start: List<Text> = ["52 6", "60 0", "60 20", "68 6"]
 
 // The post is at (60, 12), so a hinge along y = 9 makes a flap of all that's above it.
 const kite_nose: List<Text> = ["52 6", "53.714 9", "60 0", "66.286 9", "68 6"]

@@ -1,5 +1,5 @@
-import test_tabs { BrowserTab, css, open_tab }
-import ../helpers { press_all }
+import test_tabs { BrowserTab, css }
+import ../helpers { press_all, silent_tab }
 
 with test_tabs
 
@@ -9,8 +9,7 @@ fn shows_outline(tab: BrowserTab) -> Bool {
 }
 
 test "the red fan's dashed outline shows once the train has stopped beside it" {
-  tab = open_tab("/")
-  tab.click("Sound")
+  tab = silent_tab("/")
   press_all(tab, "t t")
   expect tab.count(css(".folded.tint-red")) == 1 and shows_outline(tab)
 }
@@ -31,8 +30,7 @@ test "the outline shows, except while the train runs, after a clear and in the f
     (4, "t t up", true),
     (4, "up t t", true),
   )
-  tab = open_tab("/")
-  tab.click("Sound")
+  tab = silent_tab("/")
   for _ in 0..hints { tab.click("Hint") }
   press_all(tab, keys)
   expect shows_outline(tab) == is_shown

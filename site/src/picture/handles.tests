@@ -2,7 +2,8 @@ import test_tabs { BrowserTab, css, open_tab, wait }
 import ../geometry/grid { Point }
 import ../geometry/outline { Vector }
 import ../helpers {
-  corners, drag, is_within, listed_faults, press_all, solve_by_hints, tab_with, verdict,
+  clear_through, corners, drag, is_within, listed_faults, press_all, solve_by_hints,
+  solved_first_train, tab_with, verdict,
 }
 import ../rules/markets { markets }
 import ../rules/rigging { Hinge, Rigging }
@@ -14,16 +15,8 @@ fn shows(tab: BrowserTab, selector: Str) -> Bool {
   tab.is_visible(css("#board:not(.on-show) {selector}"))
 }
 
-// First Train, with the red fan selected. Its pivot is at (12, 18), and a knob is at (19, 18).
-fn solved_tab() -> BrowserTab {
-  tab = open_tab("/")
-  tab.click("Sound")
-  solve_by_hints(tab)
-  tab.click("Select the red fan")
-  tab
-}
-
 // Whether the red fan's hinge goes through this point, at an angle that starts with these digits.
+// In First Train, its pivot starts at (12, 18), with a knob at (19, 18).
 fn has_hinge(tab: BrowserTab, pivot: Str, degrees: Str) -> Bool {
   tab.count(css(".tint-red .hinge[transform^=\"translate({pivot}) rotate({degrees}\"]")) == 1
 }
@@ -40,7 +33,7 @@ test "the handles show, and a knob works, once the train has had to stop" {
 }
 
 test "the handles and the outline show once the train has got by with something still wrong" {
-  tab = solved_tab()
+  tab = solved_first_train(selecting: "red fan")
   press_all(tab, "left t t")
   expect listed_faults(tab) == ["lychees"]
   expect verdict(tab) == ["The train got by, with 1 problem still to put right."]
@@ -48,8 +41,7 @@ test "the handles and the outline show once the train has got by with something 
 }
 
 test "a drag from beside a hidden knob moves the awning, during a run and after a clear" {
-  tab = solved_tab()
-  tab.set_frame_rate(10)
+  tab = solved_first_train(selecting: "red fan")
   tab.click("Send the train")
   wait(each(2s, 10s))
   expect tab.is_visible("Skip ahead") or tab.is_visible("Next market")
@@ -71,7 +63,7 @@ test "each handle works just when it shows, and otherwise a press goes to what's
     ("t t left right", true),
     ("n up n n t t", true),
   )
-  tab = solved_tab()
+  tab = solved_first_train(selecting: "red fan")
 
   // These are a knob, the slider and the bar, with what a drag two steps up does to the hinge.
   for (x, pivot, degrees) in [
@@ -87,20 +79,18 @@ test "each handle works just when it shows, and otherwise a press goes to what's
 }
 
 test "with the hinge tool, a stroke from a hidden knob draws a new hinge" {
-  tab = solved_tab()
+  tab = solved_first_train(selecting: "red fan")
   press_all(tab, "h t t")
   drag(tab, (19.0, 18.0), (19.0, 12.0))
   expect has_hinge(tab, "19 16", "90)")
 }
 
-const cleared = "Clear through, and every basket back in the shade!"
-
 test "a click after a clear brings the handles back, and changes nothing else" {
-  tab = solved_tab()
+  tab = solved_first_train(selecting: "red fan")
   press_all(tab, "t t")
   drag(tab, (13.0, 12.0), (13.0, 12.0))
   expect shows(tab, ".handles.tint-red") and shows(tab, ".tint-red.outlined .landing")
-  expect verdict(tab) == [cleared]
+  expect verdict(tab) == [clear_through]
   drag(tab, (19.0, 17.0), (19.0, 15.0))
   expect has_hinge(tab, "12 18", "165.9")
   expect listed_faults(tab) == ["The red fan is in the train's way."]
@@ -114,7 +104,7 @@ test "a click after a clear brings the handles back, and changes nothing else" {
 
 test "a tap after a clear does the same, anywhere on a phone's board, though the finger wobbles" {
   set_time_limit(120s)
-  tab = solved_tab()
+  tab = solved_first_train(selecting: "red fan")
   tab.resize(390, 844)
 
   // These are on the red fan, on its hidden knob and slider, on the kite and on bare ground.
@@ -125,13 +115,13 @@ test "a tap after a clear does the same, anywhere on a phone's board, though the
     tab.finger_down(css("#board"), x, y)
     tab.finger_move(css("#board"), x + 0.7, y - 0.7)
     tab.finger_up()
-    expect shows(tab, ".handles") and verdict(tab) == [cleared]
+    expect shows(tab, ".handles") and verdict(tab) == [clear_through]
     expect tab.stored(:local, "awnings") == saved
   }
 }
 
 test "the line under the toolbar says to click or tap just while a clear hides the handles" {
-  tab = solved_tab()
+  tab = solved_first_train(selecting: "red fan")
   usual: List<Text> = [
     "Drag the red fan or its hinge. The dashed outline is where its flap will land.",
   ]
@@ -150,7 +140,7 @@ test "the line under the toolbar says to click or tap just while a clear hides t
 }
 
 test "a finger can still drag an awning straight after a clear" {
-  tab = solved_tab()
+  tab = solved_first_train(selecting: "red fan")
   tab.resize(390, 844)
   press_all(tab, "t t")
   tab.finger_down(css("#board"), 19.0, 17.0)
@@ -160,12 +150,12 @@ test "a finger can still drag an awning straight after a clear" {
 }
 
 test "a click while the train runs brings no handles back, then or after the clear" {
-  tab = solved_tab()
+  tab = solved_first_train(selecting: "red fan")
   tab.press("t")
   drag(tab, (13.0, 12.0), (13.0, 12.0))
   expect tab.is_visible("Skip ahead") and not shows(tab, ".handles")
   tab.press("t")
-  expect verdict(tab) == [cleared] and not shows(tab, ".handles")
+  expect verdict(tab) == [clear_through] and not shows(tab, ".handles")
 }
 
 // First Train, after a run that has left a verdict over the bottom of the board.
