@@ -1,8 +1,8 @@
+import ./rules/generated { Turns }
 import ./rules/markets { markets }
 import ./rules/scene { Scene }
 
 type Step = Int where -6 <= it <= 6
-type Turns = Int where 0 <= it < 4
 type AwningNumber = Int where 0 <= it < 6
 
 // The awnings are heaped round the middle of the market, so nearly every place is under several.

@@ -1,8 +1,8 @@
 import ./geometry/grid { Point }
+import ./rules/generated { MarketNumber }
 import ./rules/markets { markets }
 
 type Step = Int where -2 <= it <= 2
-type MarketNumber = Int where 0 <= it < 8
 
 test "a hint leaves alone an awning that works, though it isn't as the solution has it" {
   var plan = markets[0].starting_plan()

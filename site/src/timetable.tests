@@ -1,9 +1,8 @@
 import ./geometry/grid { Point }
 import ./geometry/heading
+import ./rules/generated { MarketNumber }
 import ./rules/markets { markets }
 import ./rules/rigging { Hinge, Rigging }
-
-type MarketNumber = Int where 0 <= it < 8
 
 test "in every solved market, each flap is down before the train comes, and open once it's gone" {
   for market in markets {

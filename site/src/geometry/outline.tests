@@ -1,8 +1,4 @@
-import ./region { polygon }
-
-fn box(left: Int, top: Int, right: Int, bottom: Int) -> Region {
-  polygon([Point(left, top), Point(right, top), Point(right, bottom), Point(left, bottom)])
-}
+import ./boxes { box }
 
 test "a hem goes round an L, and leaves out the seam" {
   edges = hem(Shape([box(0, 0, 2, 4), box(2, 3, 5, 4)])).split('M').list()

@@ -1,9 +1,7 @@
+import ./boxes { box }
+
 type Small = Int where -4 <= it <= 4
 data Corner { x: Small, y: Small }
-
-fn box(left: Int, top: Int, right: Int, bottom: Int) -> Region {
-  polygon([Point(left, top), Point(right, top), Point(right, bottom), Point(left, bottom)])
-}
 
 fn share_area(a: Region, b: Region) -> Bool { not a.intersection(b).is_empty() }
 

@@ -2,13 +2,12 @@
 // at a time, in floats, and moves the place where the code moves the cloth.
 import ../geometry/heading { Heading }
 import ../geometry/outline { Vector }
+import ./generated { MarketNumber, Turns }
 import ./inspection { Fault, evidence, faults }
 import ./markets { markets }
 import ./rigging { Hinge }
 
 type Step = Int where -8 <= it <= 8
-type Turns = Int where 0 <= it < 4
-type MarketNumber = Int where 0 <= it < 8
 data Slip { x: Step, y: Step, turns: Turns, hinge: (Step, Step, Heading)? }
 
 data Model { market: Market, plan: List<Rigging> }
