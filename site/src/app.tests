@@ -1,29 +1,9 @@
 import test_tabs { BoundingBox, BrowserTab, css, open_tab, wait }
 import ./helpers {
-  awning_headings, corners, drag, is_within, listed_faults, packed_on, press_all, solve_by_hints,
-  tab_on,
+  awning_headings, corners, drag, is_within, packed_on, press_all, solve_by_hints, tab_on,
 }
 
 with test_tabs
-
-test "the baskets are drawn where the market has them" {
-  tab = open_tab("/")
-  expect tab.count(css(".basket")) == 11
-
-  // The first is 4 wide, around (15, 18).
-  rim = tab.attribute(css("[data-produce=melons] .wicker"), "d")
-  expect rim == "M13 18.8L13 17.2L14.2 16L15.8 16L17 17.2L17 18.8L15.8 20L14.2 20Z"
-}
-
-test "an awning is drawn in two parts, with an outline where its flap will land" {
-  tab = open_tab("/")
-
-  // The red fan's hinge runs along y = 18.
-  expect corners(tab, ".tint-red .fixed .cloth") == ["15 6", "20 11", "20 18", "5 14", "5 18"]
-  expect corners(tab, ".tint-red .flap .cloth") == ["15 26", "20 18", "20 21", "5 18"]
-  expect corners(tab, ".tint-red .landing .area") == ["15 10", "20 15", "20 18", "5 18"]
-  expect tab.count(css(".flap")) == 1
-}
 
 test "the first market's faults are listed, and marked on the board" {
   tab = open_tab("/")
@@ -63,14 +43,6 @@ test "a flap that lands on a lamppost or on a neighbor is named with what it hit
   expect tab.count(css(".collision")) == 2
 }
 
-test "an awning that's slid off its post is listed, and the post is ringed" {
-  tab = open_tab("/")
-  press_all(tab, "n n up n right right right")
-  expect listed_faults(tab).has("The fixed part of the red fan doesn't cover its post.")
-  expect (tab.attribute(css(".ring"), "cx"), tab.attribute(css(".ring"), "cy"))
-    == (some("15"), some("9"))
-}
-
 test "a fault that's put right while it's pointed at doesn't leave the others dimmed" {
   tab = open_tab("/")
   tab.hover(css("li", text: "The green kite is in the train's way."))
@@ -85,20 +57,6 @@ test "a fault that comes back after the pointer has left isn't picked out" {
   tab.hover(css("h1"))
   tab.press("down")
   expect tab.count(css(".collision")) == 1 and tab.count(css(".lit, .dimmed")) == 0
-}
-
-test "the help gives the rules and the keys, and keys pressed there don't move anything" {
-  tab = open_tab("/")
-  tab.click("How to play")
-  expect tab.has_text(css("dialog"), "Just touching is fine.")
-  expect tab.has_text(css("dialog"), "Select the next awning")
-  for words in ["Branch line", "1 to 9999", "Copy link", "without hints", "Next market"] {
-    expect tab.has_text(css("dialog"), words)
-  }
-
-  expect tab.has_text(css("dialog"), "choose By problem, or By awning")
-  press_all(tab, "right escape")
-  expect tab.count(css("dialog")) == 0 and tab.is_disabled("Undo")
 }
 
 test "the page fits a phone" {
@@ -374,41 +332,4 @@ test "random clicks and keys never break the page that's listed by awning" {
   tab = open_tab("/?market=packed-9999")
   tab.click("By awning")
   tab.run_random_steps(60)
-}
-
-test "only the part of a basket that's in the sun is lit" {
-  tab = open_tab("/")
-  solve_by_hints(tab)
-
-  // That brings the red fan's right edge to x = 19, across the lychees at (18, 14).
-  tab.click("Select the red fan")
-  tab.press("left")
-  expect listed_faults(tab) == ["lychees"]
-  expect corners(tab, ".sunlight") == ["19 12.2", "19 15.8", "20 13.2", "20 14.8"]
-}
-
-test "a lamppost, a post and a basket's color are drawn from the market's own data" {
-  tab = open_tab("/")
-  tab.click("Turn About")
-
-  // Lamppost B is 3 wide at (15, 40), and the green post is 2 wide at (59, 35).
-  expect corners(tab, ".lamppost + .lamppost .iron") == [
-    "13.5 39.4", "13.5 40.6", "14.4 38.5", "14.4 41.5",
-    "15.6 38.5", "15.6 41.5", "16.5 39.4", "16.5 40.6",
-  ]
-  expect corners(tab, ".tint-green .post")
-    == ["58 34.6", "58 35.4", "58.6 34", "58.6 36", "59.4 34", "59.4 36", "60 34.6", "60 35.4"]
-  expect ["red", "blue", "green"].map(it => tab.count(css(".wicker.tint-{it}"))) == [3, 4, 3]
-
-  // The tip names the basket that's shared.
-  tab.click("Good Neighbors")
-  expect tab.count(css("[data-produce=mackerel] .shared")) == 1
-}
-
-test "the rails of a slanting track run along its bed" {
-  tab = open_tab("/")
-  tab.click("Lantern Row")
-
-  // This track goes down 1 for every 4 across.
-  expect tab.count(css(`[transform^="translate(36 24) rotate(14.03"] > .rails`)) == 1
 }

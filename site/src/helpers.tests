@@ -194,6 +194,11 @@ pub fn has_skirt_at(tab: BrowserTab, x: Int, y: Int) -> Bool {
     == ["{x - 7} {y - 9}", "{x - 7} {y + 9}", "{x + 7} {y - 5}", "{x + 7} {y + 5}"].sorted()
 }
 
+// The colors of those of First Train's awnings that are folded.
+pub fn folded(tab: BrowserTab) -> List<Str> {
+  ["red", "blue", "green"].filter(color => tab.count(css(".folded.tint-{color}")) == 1)
+}
+
 // Reading the layout
 
 pub fn is_within(inner: BoundingBox, outer: BoundingBox) -> Bool {

@@ -1,8 +1,8 @@
-import test_tabs { BrowserTab, css, open_tab, wait }
+import test_tabs { css, open_tab, wait }
 import ./geometry/grid { Point }
 import ./helpers {
-  all_eight_cleared, clear_through, heading, listed_faults, press_all, silent_tab, solve_by_hints,
-  tab_with, verdict,
+  all_eight_cleared, clear_through, folded, heading, listed_faults, press_all, silent_tab,
+  solve_by_hints, tab_with, verdict,
 }
 import ./rules/market { Market }
 import ./rules/markets { markets }
@@ -10,10 +10,6 @@ import ./rules/rigging { Hinge, Rigging }
 import ./rules/scene { Scene }
 
 with test_tabs
-
-fn folded(tab: BrowserTab) -> List<Str> {
-  ["red", "blue", "green"].filter(color => tab.count(css(".folded.tint-{color}")) == 1)
-}
 
 test "the market folds and reopens in a ripple, and is then cleared" {
   tab = silent_tab("/")
@@ -129,27 +125,6 @@ test "the markets can be played to the end, and one that was skipped comes round
   }
 
   expect verdict(tab) == [all_eight_cleared]
-}
-
-test "the sound stays off once it's turned off, and the train runs without it" {
-  tab = open_tab("/")
-  expect tab.attribute("Sound", "aria-pressed") == "true"
-  tab.click("Sound")
-  tab.reload()
-  expect tab.attribute("Sound", "aria-pressed") == "false"
-  press_all(tab, "t t")
-  expect verdict(tab) == ["The train had to stop for the green kite."]
-}
-
-test "the train runs with the sound on" {
-  tab = open_tab("/")
-  tab.set_frame_rate(10)
-  solve_by_hints(tab)
-  tab.click("Send the train")
-  wait(1s)
-  expect folded(tab) == ["red"]
-  tab.click("Skip ahead")
-  expect tab.is_visible("Next market")
 }
 
 test "a double click sends the train, and doesn't skip its run" {

@@ -68,20 +68,6 @@ test "Escape calls off a drag, even though the button is still down" {
   expect corners(tab, kite) == kite_at_start and tab.is_disabled("Undo")
 }
 
-test "the flap that's seen to fold lands exactly on the outline that's judged" {
-  tab = open_tab("/")
-  tab.set_reduced_motion(true)
-
-  // A mirror at 45° takes an upright box to another, so the two can be compared.
-  press_all(tab, "h r r r r r r")
-  landing = tab.bounding_box(css(".tint-red .landing .area"))
-  expect not tab.bounding_box(css(".tint-red .lining")).y.is_near(landing.y, 5.0)
-  tab.click("Folded")
-  flap = tab.bounding_box(css(".tint-red .lining"))
-  expect flap.x.is_near(landing.x, 0.5) and flap.width.is_near(landing.width, 0.5)
-  expect flap.y.is_near(landing.y, 0.5) and flap.height.is_near(landing.height, 0.5)
-}
-
 test "a stroke where two awnings overlap hinges the selected one" {
   tab = open_tab("/")
   drag(tab, (60.0, 6.0), (34.0, 35.0))
@@ -89,15 +75,4 @@ test "a stroke where two awnings overlap hinges the selected one" {
   expect tab.has_text(css(".guidance"), "Draw a line across the green kite")
   drag(tab, (30.0, 36.0), (38.0, 36.0))
   expect tab.count(css(".tint-green .flap")) == 1 and tab.count(css(".tint-blue .flap")) == 0
-}
-
-// At 45°, as above, a hinge's true angle and its even share of a turn happen to be the same.
-test "a flap is flipped about its hinge's true angle" {
-  (keys, angle) = each(("r r", "14.03"), ("e e e", "158.19"))
-  tab = open_tab("/")
-  press_all(tab, "h {keys}")
-  onto_hinge = "[transform^=\"translate(12 18) rotate({angle}\"]"
-  and_back = "[transform^=\"rotate(-{angle}\"][transform$=\"translate(-12 -18)\"]"
-  expect tab.count(css("{onto_hinge} > .flap > {and_back} > .cloth")) == 1
-  expect tab.count(css(".hinge{onto_hinge}")) == 1
 }

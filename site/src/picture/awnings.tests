@@ -1,7 +1,42 @@
-import test_tabs { BrowserTab, css }
-import ../helpers { press_all, silent_tab }
+import test_tabs { BrowserTab, css, open_tab }
+import ../helpers { corners, press_all, silent_tab }
 
 with test_tabs
+
+test "an awning is drawn in two parts, with an outline where its flap will land" {
+  tab = open_tab("/")
+
+  // The red fan's hinge runs along y = 18.
+  expect corners(tab, ".tint-red .fixed .cloth") == ["15 6", "20 11", "20 18", "5 14", "5 18"]
+  expect corners(tab, ".tint-red .flap .cloth") == ["15 26", "20 18", "20 21", "5 18"]
+  expect corners(tab, ".tint-red .landing .area") == ["15 10", "20 15", "20 18", "5 18"]
+  expect tab.count(css(".flap")) == 1
+}
+
+test "the flap that's seen to fold lands exactly on the outline that's judged" {
+  tab = open_tab("/")
+  tab.set_reduced_motion(true)
+
+  // A mirror at 45° takes an upright box to another, so the two can be compared.
+  press_all(tab, "h r r r r r r")
+  landing = tab.bounding_box(css(".tint-red .landing .area"))
+  expect not tab.bounding_box(css(".tint-red .lining")).y.is_near(landing.y, 5.0)
+  tab.click("Folded")
+  flap = tab.bounding_box(css(".tint-red .lining"))
+  expect flap.x.is_near(landing.x, 0.5) and flap.width.is_near(landing.width, 0.5)
+  expect flap.y.is_near(landing.y, 0.5) and flap.height.is_near(landing.height, 0.5)
+}
+
+// At 45°, as above, a hinge's true angle and its even share of a turn happen to be the same.
+test "a flap is flipped about its hinge's true angle" {
+  (keys, angle) = each(("r r", "14.03"), ("e e e", "158.19"))
+  tab = open_tab("/")
+  press_all(tab, "h {keys}")
+  onto_hinge = "[transform^=\"translate(12 18) rotate({angle}\"]"
+  and_back = "[transform^=\"rotate(-{angle}\"][transform$=\"translate(-12 -18)\"]"
+  expect tab.count(css("{onto_hinge} > .flap > {and_back} > .cloth")) == 1
+  expect tab.count(css(".hinge{onto_hinge}")) == 1
+}
 
 // A test can't read an opacity, so this goes by the classes that set it.
 fn shows_outline(tab: BrowserTab) -> Bool {

@@ -1,6 +1,8 @@
 import test_tabs { css, open_tab }
-import ../helpers { listed_faults, solve_by_hints }
+import ../helpers { corners, listed_faults, press_all, solve_by_hints }
 import ../names { Color }
+
+with test_tabs
 
 // A test can't read the screen's pixels, so the colors come from the style sheets.
 const page_styles: Str = embed "../../style.css"
@@ -23,7 +25,7 @@ test "a collision isn't the color of the red awning" {
   expect are_unlike(color_of(mark_styles, ".hazard-ground"), color_of(page_styles, ".tint-red"))
 }
 
-test "a collision is drawn in checks, and in no color of any awning's stripes" with test_tabs {
+test "a collision is drawn in checks, and in no color of any awning's stripes" {
   tab = open_tab("/")
   expect tab.attribute(css(".collision"), "fill") == "url(#hazard)"
   stripes = Color.all.map(color => color_of(page_styles, ".tint-{color.name}"))
@@ -42,7 +44,7 @@ test "a collision is drawn in checks, and in no color of any awning's stripes" w
   }
 }
 
-test "a collision with a lamppost has one red ring round it" with test_tabs {
+test "a collision with a lamppost has one red ring round it" {
   tab = open_tab("/")
   tab.click("Turn About")
   solve_by_hints(tab)
@@ -51,4 +53,23 @@ test "a collision with a lamppost has one red ring round it" with test_tabs {
   expect listed_faults(tab) == ["The blue sail hits lamppost A."] and tab.count(css(".ring")) == 1
   ring = ["cx", "cy", "r"].filter_map(name => tab.attribute(css(".ring"), name)?.to_float())
   expect (ring[0] - 30.2).hypot(ring[1] - 10.4) <= 0.1 and 2.4 <= ring[2] <= 2.5
+}
+
+test "an awning that's slid off its post is listed, and the post is ringed" {
+  tab = open_tab("/")
+  press_all(tab, "n n up n right right right")
+  expect listed_faults(tab).has("The fixed part of the red fan doesn't cover its post.")
+  expect (tab.attribute(css(".ring"), "cx"), tab.attribute(css(".ring"), "cy"))
+    == (some("15"), some("9"))
+}
+
+test "only the part of a basket that's in the sun is lit" {
+  tab = open_tab("/")
+  solve_by_hints(tab)
+
+  // That brings the red fan's right edge to x = 19, across the lychees at (18, 14).
+  tab.click("Select the red fan")
+  tab.press("left")
+  expect listed_faults(tab) == ["lychees"]
+  expect corners(tab, ".sunlight") == ["19 12.2", "19 15.8", "20 13.2", "20 14.8"]
 }
