@@ -25,12 +25,6 @@ test "the first market is solved by dragging two awnings and drawing two hinges"
   expect tab.is_visible("Every basket is in the shade.") and tab.is_visible("Nothing collides.")
 }
 
-test "the list follows a drag before it's let go" {
-  tab = open_tab("/")
-  hold(tab, (60.0, 6.0), (60.0, 5.0))
-  expect tab.texts(css(".topic-clearance li")) == []
-}
-
 test "a hinge slides by its middle, and tilts by a knob" {
   tab = open_tab("/")
 

@@ -207,3 +207,24 @@ pub fn is_within(inner: BoundingBox, outer: BoundingBox) -> Bool {
     and outer.y <= inner.y
     and inner.y + inner.height <= outer.y + outer.height
 }
+
+pub fn window_of(width: Int, height: Int) -> BoundingBox {
+  BoundingBox { x: 0.0, y: 0.0, width: F64(width), height: F64(height) }
+}
+
+pub fn expect_apart_within(boxes: [BoundingBox], window: BoundingBox) {
+  for i, box in boxes {
+    expect is_within(box, window) and not boxes[..i].any(other => other.overlaps(box))
+  }
+}
+
+// This is for a market of six awnings, in a window that should have room for it all.
+pub fn expect_all_in_sight(tab: BrowserTab, window: BoundingBox) {
+  board = tab.bounding_box(css("#board"))
+  expect board.height >= 240.0 and board.width.is_near(1.5 * board.height, 0.1)
+
+  // There are six awnings, two tools, six to turn and nudge, Undo, Redo, Folded and Send the train.
+  controls = tab.bounding_boxes(css(".toolbar :is(button, label), .send"))
+  expect controls.size == 18
+  expect_apart_within(controls + [board], window)
+}

@@ -1,10 +1,11 @@
 import random
-import test_tabs { BrowserTab, css, open_tab, wait }
+import test_tabs { BoundingBox, BrowserTab, css, open_tab, wait }
 import ./geometry/grid { Point }
 import ./geometry/outline { Vector }
 import ./helpers {
-  Pointer, awning_headings, choose_market, corners, heading, hold, listed_faults, packed_on,
-  press_all, silent_tab, solve_by_hints, tab_with, verdict, with_list,
+  Pointer, awning_headings, choose_market, corners, drag, expect_all_in_sight, heading, hold,
+  is_within, listed_faults, packed_on, press_all, silent_tab, solve_by_hints, tab_with, verdict,
+  window_of, with_list,
 }
 import ./rules/inspection { faults }
 import ./rules/market { Market }
@@ -17,6 +18,36 @@ with test_tabs
 // The lines under a heading, which is found by the name that the player sees.
 fn lines_under(tab: BrowserTab, title: Str) -> List<Text> {
   tab.texts(css(".findings[aria-label='{title}'] :is(p, li)"))
+}
+
+test "the first market's faults are listed, and marked on the board" {
+  tab = open_tab("/")
+  expect tab.is_visible("These are in the sun:")
+  expect tab.texts(css(".topic-shade li"))
+    == ["coconuts", "beans", "guavas", "chilies", "limes", "cabbages"]
+  expect tab.texts(css(".topic-clearance li")) == ["The green kite is in the train's way."]
+  expect tab.texts(css(".topic-rigging li"))
+    == ["The blue skirt needs a hinge across it.", "The green kite needs a hinge across it."]
+  expect tab.texts(css(".tally")) == ["6", "1", "2"]
+  expect tab.count(css(".sun")) == 6
+
+  // The kite's tail, at (60, 20), pokes one step over the track's edge.
+  expect corners(tab, ".collision") == ["59.429 19", "60 20", "60.571 19"]
+}
+
+test "a flap that lands on a lamppost or on a neighbor is named with what it hits" {
+  tab = open_tab("/")
+  tab.click("Rush Hour")
+  solve_by_hints(tab)
+
+  // The green sail's flap then reaches over lamppost F, as far as the purple swallow's.
+  tab.click("Select the green sail")
+  press_all(tab, "right right right")
+  expect tab.texts(css(".topic-clearance li")) == [
+    "The green sail hits lamppost F.",
+    "The green sail and the purple swallow fold into each other.",
+  ]
+  expect tab.count(css(".collision")) == 2
 }
 
 test "all sixteen of the baskets that start in the sun at Rush Hour are listed" {
@@ -41,6 +72,12 @@ test "an awning that's off its post is listed under Rigging, and the other headi
   expect lines_under(tab, "Open") == ["Every basket is in the shade."]
   expect lines_under(tab, "Folded") == ["Nothing collides."]
   expect lines_under(tab, "Rigging") == ["The fixed part of the blue kite doesn't cover its post."]
+}
+
+test "the list follows a drag before it's let go" {
+  tab = open_tab("/")
+  hold(tab, (60.0, 6.0), (60.0, 5.0))
+  expect tab.texts(css(".topic-clearance li")) == []
 }
 
 fn expect_every_fault_once(market: Market, plan: List<Rigging>) {
@@ -384,6 +421,24 @@ test "a shared basket in the sun is listed once, and neither of its awnings is r
   expect lines_under(tab, "Orange fan") == ["Shares 1 problem, listed under Green boot."]
 }
 
+test "an awning's own problems come before the line about those that it shares" {
+  tab = open_tab("/")
+  tab.click("Good Neighbors")
+  solve_by_hints(tab)
+  tab.click("By awning")
+  tab.click("Select the orange fan")
+  press_all(tab, "right right right")
+  expect awning_headings(tab) == ["Red hammer ✓", "Blue sail ✓", "Green boot 1", "Orange fan 3"]
+  expect lines_under(tab, "Green boot") == ["These are in the sun:", "mackerel"]
+  expect lines_under(tab, "Orange fan") == [
+    "These are in the sun:",
+    "onions",
+    "The orange fan hits lamppost B.",
+    "The fixed part of the orange fan doesn't cover its post.",
+    "Shares 1 problem, listed under Green boot.",
+  ]
+}
+
 // What each of so many presses of a key picks out.
 fn lit_by(tab: BrowserTab, key: Str, presses: Size) -> List<List<Text?>> {
   List.filled_by(presses, _ => {
@@ -481,20 +536,81 @@ test "a line that Tab has reached stays picked out while the mouse keeps off the
   expect lit_mark(tab) == reached
 }
 
-test "an awning's own problems come before the line about those that it shares" {
-  tab = open_tab("/")
-  tab.click("Good Neighbors")
-  solve_by_hints(tab)
+fn shows_heading(tab: BrowserTab, title: Str, window: BoundingBox) -> Bool {
+  box = tab.bounding_box(css(".findings[aria-label='{title}'] h3"))
+  is_within(box, tab.bounding_box(css(".findings-pane"))) and is_within(box, window)
+}
+
+test "selecting an awning brings its heading into the list's box, and moves nothing else" {
+  set_time_limit(120s)
+  (width, height, has_touch) = each((1366, 768, false), (667, 375, true), (667, 375, false))
+  (tab, window) = (packed_on(width, height, has_touch), window_of(width, height))
+  board = tab.bounding_box(css("#board"))
+  expect is_within(tab.bounding_box("By awning"), tab.bounding_box(css(".findings-pane")))
+  if has_touch { tab.tap("By awning") } else { tab.click("By awning") }
+  expect not shows_heading(tab, "Teal arrow", window)
+  tab.click("Select the teal arrow")
+  expect shows_heading(tab, "Teal arrow", window) and not shows_heading(tab, "Red fan", window)
+  for title in ["Red fan", "Blue sail", "Green skirt", "Orange zigzag", "Purple boot"] {
+    tab.press("n")
+    expect shows_heading(tab, title, window) and tab.bounding_box(css("#board")) == board
+  }
+
+  expect_all_in_sight(tab, window)
+}
+
+test "every other way of selecting an awning brings its heading into view too" {
+  set_time_limit(120s)
+  (width, height) = each((1366, 768), (667, 375))
+  (tab, window) = (packed_on(width, height, false), window_of(width, height))
   tab.click("By awning")
-  tab.click("Select the orange fan")
-  press_all(tab, "right right right")
-  expect awning_headings(tab) == ["Red hammer ✓", "Blue sail ✓", "Green boot 1", "Orange fan 3"]
-  expect lines_under(tab, "Green boot") == ["These are in the sun:", "mackerel"]
-  expect lines_under(tab, "Orange fan") == [
-    "These are in the sun:",
-    "onions",
-    "The orange fan hits lamppost B.",
-    "The fixed part of the orange fan doesn't cover its post.",
-    "Shares 1 problem, listed under Green boot.",
-  ]
+
+  // A press on the teal arrow shows all of its problems, if there's room.
+  drag(tab, (59.0, 7.0), (59.0, 7.0))
+  expect shows_heading(tab, "Teal arrow", window)
+  (teal, pane) = (css(".findings.tint-teal"), css(".findings-pane"))
+  expect is_within(tab.bounding_box(teal), tab.bounding_box(pane)) == (height == 768)
+
+  // It's selected again, once the list has been scrolled away from it.
+  tab.scroll_by(pane, 0.0, -2000.0)
+  expect not shows_heading(tab, "Teal arrow", window)
+  tab.click("Select the teal arrow")
+  expect shows_heading(tab, "Teal arrow", window)
+
+  // The third hint goes on to the red fan.
+  for _ in 0..3 { tab.click("Hint") }
+  expect shows_heading(tab, "Red fan", window)
+
+  // A stroke from the ground goes to the purple boot.
+  expect not shows_heading(tab, "Purple boot", window)
+  drag(tab, (45.5, 42.0), (66.0, 44.0))
+  expect shows_heading(tab, "Purple boot", window)
+
+  tab.click("Rush Hour")
+  first = tab.texts(css(".of-awning h3 button"))[0]
+  expect shows_heading(tab, first, window)
+}
+
+test "the page never scrolls to a heading, upright or in a short window" {
+  set_time_limit(120s)
+  (width, height) = each((390, 844), (1280, 430))
+  tab = packed_on(width, height, width == 390)
+  if width == 390 { tab.tap("By awning") } else { tab.click("By awning") }
+  tab.scroll_by(css("html"), 0.0, -2000.0)
+  board = tab.bounding_box(css("#board"))
+  if width == 390 { tab.tap("Select the teal arrow") } else { press_all(tab, "n n n n n") }
+  expect tab.attribute("Teal arrow", "aria-pressed") == "true"
+  expect tab.bounding_box(css("#board")) == board and not tab.overflows_horizontally(css("html"))
+  expect shows_heading(tab, "Teal arrow", window_of(width, height)) == (width == 1280)
+}
+
+test "by problem, selecting an awning doesn't scroll the list, and nor does switching it" {
+  tab = packed_on(667, 375, false)
+  choice = tab.bounding_box("By awning")
+  tab.click("Select the teal arrow")
+  expect tab.bounding_box("By awning") == choice
+  tab.click("By awning")
+  expect tab.bounding_box("By awning") == choice
+  tab.reload()
+  expect tab.bounding_box("By awning") == choice and awning_headings(tab).size == 6
 }
