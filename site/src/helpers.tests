@@ -161,6 +161,10 @@ pub const all_eight_cleared = "That's all 8 markets cleared, and not a mango bru
 
 pub fn listed_faults(tab: BrowserTab) -> List<Text> { tab.texts(css(".findings li")) }
 
+pub fn chosen_list(tab: BrowserTab) -> List<Text> {
+  tab.texts(css("[aria-label=List] [aria-pressed=true]"))
+}
+
 // The headings By awning, such as "Red fan 4", or "Red fan ✓" for one that has a check mark.
 pub fn awning_headings(tab: BrowserTab) -> List<Text> {
   tab.texts(css(".of-awning h3 button")).map(title => {
@@ -182,6 +186,12 @@ pub fn corners(tab: BrowserTab, selector: Str) -> List<Text> {
   var listed = List<Text>()
   for corner in found { listed.push(corner) }
   listed.sorted()
+}
+
+// Tells the marks apart by the first thing that's drawn in the lit one.
+pub fn lit_mark(tab: BrowserTab) -> List<Text?> {
+  expect tab.count(css(".lit")) == 1
+  ["d", "cx", "cy"].map(name => tab.attribute(css(".lit > :first-child"), name))
 }
 
 // First Train's green kite.
