@@ -194,7 +194,10 @@ pub fn lit_mark(tab: BrowserTab) -> List<Text?> {
   ["d", "cx", "cy"].map(name => tab.attribute(css(".lit > :first-child"), name))
 }
 
-// First Train's green kite.
+// First Train's red fan, which `fan_nudged` has one step to the right, and its green kite.
+pub const fan = ".tint-red .fixed .cloth"
+pub const fan_at_start: List<Text> = ["15 6", "20 11", "20 18", "5 14", "5 18"]
+pub const fan_nudged: List<Text> = ["16 6", "21 11", "21 18", "6 14", "6 18"]
 pub const kite = ".tint-green .fixed .cloth"
 pub const kite_at_start: List<Text> = ["52 6", "60 0", "60 20", "68 6"]
 

@@ -1,4 +1,6 @@
+import test_tabs { css, open_tab }
 import ./geometry/grid { Point }
+import ./helpers { corners, listed_faults, solve_by_hints }
 import ./rules/generated { MarketNumber }
 import ./rules/markets { markets }
 
@@ -56,4 +58,29 @@ test "a hint changes just a hinge only if the awning's own fold or rigging is at
       })
     }
   }
+}
+
+test "a hint places an awning, and the next one hinges it" with test_tabs {
+  tab = open_tab("/")
+  tab.click("Hint")
+  expect corners(tab, ".tint-blue.selected .fixed .cloth") == ["31 22", "31 40", "45 26", "45 36"]
+  expect tab.count(css(".tint-blue .flap")) == 0
+  tab.click("Hint")
+  expect not listed_faults(tab).any(fault => fault.contains("blue"))
+  tab.click("Hint")
+  tab.click("Hint")
+  expect listed_faults(tab) == [] and tab.is_disabled("Hint")
+}
+
+test "a hint turns an awning back, and leaves its hinge for the next one" with test_tabs {
+  tab = open_tab("/")
+  solve_by_hints(tab)
+  tab.click("Select the blue skirt")
+  tab.press("r")
+  tab.click("Hint")
+  expect corners(tab, ".tint-blue .fixed .cloth") == ["31 22", "31 40", "45 26", "45 36"]
+  expect listed_faults(tab)
+    == ["The blue skirt is in the train's way.", "The blue skirt needs a hinge across it."]
+  tab.click("Hint")
+  expect listed_faults(tab) == []
 }

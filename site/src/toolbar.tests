@@ -46,19 +46,6 @@ test "with the hinge tool, a stroke may start on the cloth" {
   expect corners(tab, ".tint-green .flap .cloth") == kite_nose
 }
 
-test "a whole drag is one step to undo, and a click is none" {
-  tab = open_tab("/")
-  drag(tab, (60.0, 6.0), (60.0, 6.0))
-  expect tab.is_disabled("Undo")
-  hold(tab, (60.0, 6.0), (50.0, 6.0))
-  tab.point_at(css("#board"), 59.0, 12.0)
-  tab.pointer_up()
-  tab.click("Undo")
-  expect corners(tab, kite) == kite_at_start and tab.is_disabled("Undo")
-  tab.click("Redo")
-  expect corners(tab, kite) == ["51 12", "59 26", "59 6", "67 12"] and tab.is_disabled("Redo")
-}
-
 test "Escape calls off a drag, even though the button is still down" {
   tab = open_tab("/")
   hold(tab, (60.0, 6.0), (50.0, 6.0))

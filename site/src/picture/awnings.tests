@@ -1,5 +1,5 @@
 import test_tabs { BrowserTab, css, open_tab }
-import ../helpers { corners, press_all, silent_tab }
+import ../helpers { corners, fan, fan_at_start, press_all, silent_tab }
 
 with test_tabs
 
@@ -7,7 +7,7 @@ test "an awning is drawn in two parts, with an outline where its flap will land"
   tab = open_tab("/")
 
   // The red fan's hinge runs along y = 18.
-  expect corners(tab, ".tint-red .fixed .cloth") == ["15 6", "20 11", "20 18", "5 14", "5 18"]
+  expect corners(tab, fan) == fan_at_start
   expect corners(tab, ".tint-red .flap .cloth") == ["15 26", "20 18", "20 21", "5 18"]
   expect corners(tab, ".tint-red .landing .area") == ["15 10", "20 15", "20 18", "5 18"]
   expect tab.count(css(".flap")) == 1
