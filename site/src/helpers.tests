@@ -188,6 +188,11 @@ pub fn corners(tab: BrowserTab, selector: Str) -> List<Text> {
   listed.sorted()
 }
 
+// A test can't read an opacity, but `on-show` is all that fades the working lines.
+pub fn shows(tab: BrowserTab, selector: Str) -> Bool {
+  tab.is_visible(css("#board:not(.on-show) {selector}"))
+}
+
 // Tells the marks apart by the first thing that's drawn in the lit one.
 pub fn lit_mark(tab: BrowserTab) -> List<Text?> {
   expect tab.count(css(".lit")) == 1
@@ -200,6 +205,15 @@ pub const fan_at_start: List<Text> = ["15 6", "20 11", "20 18", "5 14", "5 18"]
 pub const fan_nudged: List<Text> = ["16 6", "21 11", "21 18", "6 14", "6 18"]
 pub const kite = ".tint-green .fixed .cloth"
 pub const kite_at_start: List<Text> = ["52 6", "60 0", "60 20", "68 6"]
+
+// The kite's post is at (60, 12), so a hinge along y = 9 makes a flap of all that's above it.
+pub const kite_nose: List<Text> = ["52 6", "53.714 9", "60 0", "66.286 9", "68 6"]
+
+// Whether the red fan's hinge goes through this point, at an angle that starts with these digits.
+// In First Train, its pivot starts at (12, 18), with a knob at (19, 18).
+pub fn has_hinge(tab: BrowserTab, pivot: Str, degrees: Str) -> Bool {
+  tab.count(css(".tint-red .hinge[transform^=\"translate({pivot}) rotate({degrees}\"]")) == 1
+}
 
 // Whether First Train's blue skirt is centered here, and turned as it starts.
 pub fn has_skirt_at(tab: BrowserTab, x: Int, y: Int) -> Bool {

@@ -1,5 +1,5 @@
 import test_tabs { BrowserTab, css, open_tab }
-import ../helpers { corners, fan, fan_at_start, press_all, silent_tab }
+import ../helpers { corners, fan, fan_at_start, press_all, shows, silent_tab }
 
 with test_tabs
 
@@ -38,10 +38,7 @@ test "a flap is flipped about its hinge's true angle" {
   expect tab.count(css(".hinge{onto_hinge}")) == 1
 }
 
-// A test can't read an opacity, so this goes by the classes that set it.
-fn shows_outline(tab: BrowserTab) -> Bool {
-  tab.is_visible(css("#board:not(.on-show) .tint-red.outlined .landing"))
-}
+fn shows_outline(tab: BrowserTab) -> Bool { shows(tab, ".tint-red.outlined .landing") }
 
 test "the red fan's dashed outline shows once the train has stopped beside it" {
   tab = silent_tab("/")

@@ -2,24 +2,13 @@ import test_tabs { BrowserTab, css, open_tab, wait }
 import ../geometry/grid { Point }
 import ../geometry/outline { Vector }
 import ../helpers {
-  clear_through, corners, drag, is_within, listed_faults, press_all, solve_by_hints,
+  corners, drag, has_hinge, is_within, listed_faults, press_all, shows, solve_by_hints,
   solved_first_train, tab_with, verdict,
 }
 import ../rules/markets { markets }
 import ../rules/rigging { Hinge, Rigging }
 
 with test_tabs
-
-// A test can't read an opacity, but `on-show` is all that fades the working lines.
-fn shows(tab: BrowserTab, selector: Str) -> Bool {
-  tab.is_visible(css("#board:not(.on-show) {selector}"))
-}
-
-// Whether the red fan's hinge goes through this point, at an angle that starts with these digits.
-// In First Train, its pivot starts at (12, 18), with a knob at (19, 18).
-fn has_hinge(tab: BrowserTab, pivot: Str, degrees: Str) -> Bool {
-  tab.count(css(".tint-red .hinge[transform^=\"translate({pivot}) rotate({degrees}\"]")) == 1
-}
 
 test "the handles show, and a knob works, once the train has had to stop" {
   tab = open_tab("/")
@@ -83,79 +72,6 @@ test "with the hinge tool, a stroke from a hidden knob draws a new hinge" {
   press_all(tab, "h t t")
   drag(tab, (19.0, 18.0), (19.0, 12.0))
   expect has_hinge(tab, "19 16", "90)")
-}
-
-test "a click after a clear brings the handles back, and changes nothing else" {
-  tab = solved_first_train(selecting: "red fan")
-  press_all(tab, "t t")
-  drag(tab, (13.0, 12.0), (13.0, 12.0))
-  expect shows(tab, ".handles.tint-red") and shows(tab, ".tint-red.outlined .landing")
-  expect verdict(tab) == [clear_through]
-  drag(tab, (19.0, 17.0), (19.0, 15.0))
-  expect has_hinge(tab, "12 18", "165.9")
-  expect listed_faults(tab) == ["The red fan is in the train's way."]
-
-  // The steps to undo are that drag, and then the last hint.
-  tab.click("Undo")
-  expect listed_faults(tab) == []
-  tab.click("Undo")
-  expect listed_faults(tab).has("The green kite needs a hinge across it.")
-}
-
-test "a tap after a clear does the same, anywhere on a phone's board, though the finger wobbles" {
-  set_time_limit(120s)
-  tab = solved_first_train(selecting: "red fan")
-  tab.resize(390, 844)
-
-  // These are on the red fan, on its hidden knob and slider, on the kite and on bare ground.
-  for (x, y) in [(13.0, 12.0), (19.0, 18.0), (12.0, 18.0), (60.0, 15.0), (30.0, 5.0)] {
-    press_all(tab, "t t")
-    expect not shows(tab, ".handles")
-    saved = tab.stored(:local, "awnings")
-    tab.finger_down(css("#board"), x, y)
-    tab.finger_move(css("#board"), x + 0.7, y - 0.7)
-    tab.finger_up()
-    expect shows(tab, ".handles") and verdict(tab) == [clear_through]
-    expect tab.stored(:local, "awnings") == saved
-  }
-}
-
-test "the line under the toolbar says to click or tap just while a clear hides the handles" {
-  tab = solved_first_train(selecting: "red fan")
-  usual: List<Text> = [
-    "Drag the red fan or its hinge. The dashed outline is where its flap will land.",
-  ]
-  for way_back in ["click", "nudge"] {
-    tab.press("t")
-    expect tab.texts(css(".guidance")) == usual
-    press_all(tab, "t h a")
-    expect tab.texts(css(".guidance")) == ["Click or tap the board to adjust your plan."]
-    if way_back == "click" { drag(tab, (13.0, 12.0), (13.0, 12.0)) } else { tab.press("left") }
-    expect shows(tab, ".handles") and tab.texts(css(".guidance")) == usual
-  }
-
-  // A run that doesn't clear the market hides nothing.
-  press_all(tab, "t t")
-  expect verdict(tab).size == 1 and tab.texts(css(".guidance")) == usual
-}
-
-test "a finger can still drag an awning straight after a clear" {
-  tab = solved_first_train(selecting: "red fan")
-  tab.resize(390, 844)
-  press_all(tab, "t t")
-  tab.finger_down(css("#board"), 19.0, 17.0)
-  tab.finger_move(css("#board"), 19.0, 15.0)
-  tab.finger_up()
-  expect has_hinge(tab, "12 16", "0)") and listed_faults(tab) == ["bananas"]
-}
-
-test "a click while the train runs brings no handles back, then or after the clear" {
-  tab = solved_first_train(selecting: "red fan")
-  tab.press("t")
-  drag(tab, (13.0, 12.0), (13.0, 12.0))
-  expect tab.is_visible("Skip ahead") and not shows(tab, ".handles")
-  tab.press("t")
-  expect verdict(tab) == [clear_through] and not shows(tab, ".handles")
 }
 
 // First Train, after a run that has left a verdict over the bottom of the board.

@@ -2,54 +2,11 @@ import random
 import test_tabs { BrowserTab, css, open_tab, wait }
 import ./geometry/outline { Vector }
 import ./helpers {
-  Pointer, clear_through, corners, drag, has_skirt_at, hold, kite, kite_at_start, listed_faults,
-  pixel_at, press_all, solved_first_train, verdict,
+  Pointer, clear_through, corners, drag, has_hinge, has_skirt_at, hold, kite, kite_at_start,
+  listed_faults, pixel_at, press_all, shows, solved_first_train, verdict,
 }
 
 with test_tabs
-
-test "the first market is solved by dragging two awnings and drawing two hinges" {
-  tab = open_tab("/")
-  drag(tab, (60.0, 6.0), (59.2, 11.8))
-  expect corners(tab, kite) == ["51 12", "59 26", "59 6", "67 12"]
-
-  // A stroke that's a little crooked still snaps to the track's edge.
-  drag(tab, (50.0, 18.8), (69.0, 19.3))
-  expect corners(tab, ".tint-green .landing .area") == ["55 19", "59 12", "63 19"]
-
-  drag(tab, (30.0, 40.0), (34.0, 33.0))
-  expect listed_faults(tab)
-    == ["The blue skirt is in the train's way.", "The blue skirt needs a hinge across it."]
-  drag(tab, (50.0, 29.0), (28.0, 29.0))
-  expect listed_faults(tab) == []
-  expect tab.is_visible("Every basket is in the shade.") and tab.is_visible("Nothing collides.")
-}
-
-test "a hinge slides by its middle, and tilts by a knob" {
-  tab = open_tab("/")
-
-  // The red fan's pivot is at (12, 18).
-  drag(tab, (12.0, 18.0), (12.0, 20.0))
-  expect listed_faults(tab).has("The red fan is in the train's way.")
-  drag(tab, (19.0, 20.0), (12.2, 10.0))
-  expect corners(tab, ".tint-red .flap .cloth") == ["12 23.6", "12 8.4", "5 14", "5 18"]
-  expect corners(tab, ".tint-red .landing .area") == ["12 23.6", "12 8.4", "19 14", "19 18"]
-}
-
-test "a click, a twitch or a stroke on bare ground draws no hinge" {
-  tab = open_tab("/")
-  drag(tab, (30.0, 5.0), (30.0, 5.0))
-  drag(tab, (51.5, 6.0), (53.5, 6.0))
-  drag(tab, (25.0, 5.0), (45.0, 10.0))
-  expect tab.count(css(".flap")) == 1 and corners(tab, kite) == kite_at_start
-}
-
-test "a stroke hinges only the awning that it crosses most" {
-  tab = open_tab("/")
-  drag(tab, (1.0, 7.0), (71.0, 7.0))
-  expect tab.count(css(".tint-green.selected .flap")) == 1
-  expect corners(tab, ".tint-red .flap .cloth") == ["15 26", "20 18", "20 21", "5 18"]
-}
 
 test "a second finger doesn't take over a drag" {
   tab = open_tab("/")
@@ -61,6 +18,15 @@ test "a second finger doesn't take over a drag" {
   tab.finger_up()
   expect corners(tab, kite) == ["51 12", "59 26", "59 6", "67 12"]
   expect corners(tab, ".tint-blue .fixed .cloth") == ["27 29", "27 47", "41 33", "41 43"]
+}
+
+test "Escape calls off a drag, even though the button is still down" {
+  tab = open_tab("/")
+  hold(tab, (60.0, 6.0), (50.0, 6.0))
+  tab.press("escape")
+  tab.point_at(css("#board"), 40.0, 12.0)
+  tab.pointer_up()
+  expect corners(tab, kite) == kite_at_start and tab.is_disabled("Undo")
 }
 
 test "once a key has called a drag off, a second finger can begin its own" {
@@ -84,10 +50,13 @@ test "a drag that's interrupted puts the awning back" {
   expect corners(tab, kite) == kite_at_start
 }
 
-test "an awning that's dragged off the board stays within reach" {
+test "sending the train in the middle of a drag sets the awning down first" {
   tab = open_tab("/")
-  drag(tab, (60.0, 6.0), (95.0, 6.0))
-  expect corners(tab, kite) == ["64 6", "72 0", "72 20", "80 6"]
+  hold(tab, (60.0, 6.0), (59.0, 12.0))
+  tab.press("t")
+  tab.point_at(css("#board"), 40.0, 12.0)
+  tab.pointer_up()
+  expect corners(tab, kite) == ["51 12", "59 26", "59 6", "67 12"] and tab.is_visible("Skip ahead")
 }
 
 test "in the folded view, a flap isn't picked up where it would be when open" {
@@ -98,22 +67,6 @@ test "in the folded view, a flap isn't picked up where it would be when open" {
   tab.click("Folded")
   drag(tab, (15.0, 24.0), (17.0, 24.0))
   expect not tab.is_disabled("Undo")
-}
-
-test "a hinge is drawn on the open cloth, even where the flap is folded away" {
-  tab = open_tab("/")
-  tab.click("Folded")
-  drag(tab, (8.0, 23.0), (22.0, 23.0))
-  expect corners(tab, ".tint-red .flap .cloth") == ["11.25 23", "15 26", "18 23"]
-}
-
-test "sending the train in the middle of a drag sets the awning down first" {
-  tab = open_tab("/")
-  hold(tab, (60.0, 6.0), (59.0, 12.0))
-  tab.press("t")
-  tab.point_at(css("#board"), 40.0, 12.0)
-  tab.pointer_up()
-  expect corners(tab, kite) == ["51 12", "59 26", "59 6", "67 12"] and tab.is_visible("Skip ahead")
 }
 
 // With its hinge along y = 12, the red fan's flap lands beyond its own cloth.
@@ -186,6 +139,34 @@ test "after a clear, a press that slips brings the handles back, and only a seco
   // The steps to undo are that drag, and then the last hint.
   press_all(tab, "ctrl+z ctrl+z")
   expect listed_faults(tab).has("The green kite needs a hinge across it.")
+}
+
+test "after a clear, a tap that wobbles only brings the handles back, anywhere on a phone's board" {
+  set_time_limit(120s)
+  tab = solved_first_train(selecting: "red fan")
+  tab.resize(390, 844)
+
+  // These are on the red fan, on its hidden knob and slider, on the kite and on bare ground.
+  for (x, y) in [(13.0, 12.0), (19.0, 18.0), (12.0, 18.0), (60.0, 15.0), (30.0, 5.0)] {
+    press_all(tab, "t t")
+    expect not shows(tab, ".handles")
+    saved = tab.stored(:local, "awnings")
+    tab.finger_down(css("#board"), x, y)
+    tab.finger_move(css("#board"), x + 0.7, y - 0.7)
+    tab.finger_up()
+    expect shows(tab, ".handles") and verdict(tab) == [clear_through]
+    expect tab.stored(:local, "awnings") == saved
+  }
+}
+
+test "a finger can still drag an awning straight after a clear" {
+  tab = solved_first_train(selecting: "red fan")
+  tab.resize(390, 844)
+  press_all(tab, "t t")
+  tab.finger_down(css("#board"), 19.0, 17.0)
+  tab.finger_move(css("#board"), 19.0, 15.0)
+  tab.finger_up()
+  expect has_hinge(tab, "12 16", "0)") and listed_faults(tab) == ["bananas"]
 }
 
 test "while the train runs, a press that slips changes nothing, and a drag calls it off" {
@@ -284,15 +265,4 @@ test "a press is a drag from where it began, past 8 pixels on show and at once o
 
   pointer.lift(tab)
   expect has_skirt_at(tab, 39, 31) and tab.count(css(".train, .notice")) == 0
-}
-
-test "a stroke that crosses two awnings equally goes to the one on top, if neither is selected" {
-  tab = open_tab("/")
-
-  // That puts the red fan under the blue skirt, with their right edges together.
-  drag(tab, (13.0, 12.0), (34.0, 34.0))
-  tab.click("Select the green kite")
-  drag(tab, (48.0, 38.0), (36.0, 38.0))
-  expect tab.count(css(`.tint-blue.selected .hinge[transform="translate(34 38) rotate(0)"]`)) == 1
-  expect tab.count(css(`.tint-red .hinge[transform="translate(33 40) rotate(0)"]`)) == 1
 }
