@@ -1,7 +1,50 @@
-import test_tabs { open_tab }
-import ./helpers { corners, drag, kite, listed_faults, press_all }
+import test_tabs { BrowserTab, css, open_tab, wait }
+import ./helpers { clear_through, corners, drag, kite, listed_faults, press_all, verdict }
 
 with test_tabs
+
+const readme: Str = embed "../../README.md"
+
+table key_named(name: Str) -> Text {
+  "←"  => "left"
+  "→"  => "right"
+  "↑"  => "up"
+  "↓"  => "down"
+  else => name.lower_ascii()
+}
+
+// A key is in backticks, and is pressed once unless a number comes next, as in "`↑` 7 times".
+fn follow_step(tab: BrowserTab, step: Str) {
+  pieces = step.split('`').list()
+  for i in 1..pieces.size by 2 {
+    times = pieces[i + 1].trim().cut(' ').0.to_int() else 1
+    for _ in 0..times { tab.press(key_named(pieces[i])) }
+  }
+}
+
+test "the README's example clears First Train, just as it's written" {
+  section = readme.cut_text("## Clear your first market").1 else panic("there's no example")
+  steps = section.cut_text("\n## ").0.lines().filter(line => line.contains(". Press `"))
+  tab = open_tab("/")
+  tab.set_frame_rate(10)
+  has_played_before = each(false, true)
+  if has_played_before {
+    press_all(tab, "n r h r")
+    for button in ["Turn About", "First Train", "Start over"] { tab.click(button) }
+    tab.reload()
+  }
+
+  // These count the problems under Open, Folded and Rigging.
+  counts = steps.map(step => {
+    follow_step(tab, step)
+    tab.texts(css(".tally")).join(",")
+  })
+
+  expect counts == ["3,2,2", "3,1,1", ",1,1", ",,", ",,"]
+  wait(10s)
+  expect verdict(tab) == [clear_through] and steps[4].contains(clear_through)
+  expect tab.is_visible("First Train, cleared")
+}
 
 test "the first market is solved by dragging two awnings and drawing two hinges" {
   tab = open_tab("/")
