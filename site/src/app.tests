@@ -23,6 +23,7 @@ fn follow_step(tab: BrowserTab, step: Str) {
 }
 
 test "the README's example clears First Train, just as it's written" {
+  set_time_limit(120s)
   section = readme.cut_text("## Clear your first market").1 else panic("there's no example")
   steps = section.cut_text("\n## ").0.lines().filter(line => line.contains(". Press `"))
   tab = open_tab("/")
